@@ -1,0 +1,95 @@
+// The operator's description of the tunnel and the fruit, as it's read from a JSON file. Ranges are
+// those that physics sets, or within which the formulas for liquid water and moist air hold.
+import json { Json }
+import ./air { saturation_kpa }
+import ./track { Places }
+
+pub type Positive = F64 where it > 0.0, "must be above 0"
+pub type NotNegative = F64 where it >= 0.0, "can't be negative"
+pub type Percent = F64 where 0.0 <= it <= 100.0, "must be from 0 to 100"
+pub type SomePercent = F64 where 0.0 < it <= 100.0, "must be above 0, and at most 100"
+pub type PartialPercent = F64 where 0.0 <= it < 100.0, "must be at least 0, and below 100"
+pub type Celsius = F64 where 0.0 <= it <= 200.0, "must be from 0 to 200"
+pub type Minutes = Int where it >= 1, "must be at least 1"
+pub type Name = Text where not it.is_blank(), "can't be blank"
+
+pub data Plan is Json {
+  tunnel: Layout,
+  fruit: Fruit,
+  drying: Drying,
+  air: Airflow,
+  outside: Outside,
+  heat: Heat,
+  limits: Limits,
+  intervals: Intervals,
+}
+
+pub type Direction = against_carts | with_carts
+
+pub data Layout {
+  places: Places,
+  cart_load_kg: Positive,  // of fruit, as it goes in
+  air_direction: Direction = :against_carts,
+}
+
+pub data Fruit {
+  start_moisture_percent: PartialPercent,  // of the wet weight
+  density_kg_per_m3: Positive = 1200.0,
+  sizes: Sizes,
+}
+
+pub data FruitSize { name: Name, diameter_mm: Positive, share_percent: SomePercent }
+
+// The slack lets three equal shares be written as 33.3.
+pub type Sizes = List<FruitSize>
+  where (it.sum(size => size.share_percent) - 100.0).abs() < 0.11,
+    "must have shares that add up to 100"
+
+pub data Drying {
+  diffusivity_m2_per_s: Positive,
+  measured_at_celsius: Celsius,
+  activation_kj_per_mol: NotNegative,
+  heat_transfer_w_per_m2_k: Positive,
+
+  // In air of relative humidity r, fruit settles at a * (r / (1 - r))^b kg of water per dry kg.
+  oswin_a: Positive,
+  oswin_b: Positive,
+}
+
+// The flow is of dry air. If all of it were reused, water would have no way out.
+pub data Airflow { flow_kg_per_hour: Positive, reused_percent: PartialPercent }
+
+pub data Outside {
+  celsius: Celsius,
+  relative_humidity_percent: Percent,
+  pressure_kpa: Positive = 101.325,
+} where saturation_kpa(celsius) < pressure_kpa, "must be below the boiling point at its pressure"
+
+pub data Heat {
+  air_celsius: Celsius,
+  max_output_kw: NotNegative? = none,
+  efficiency_percent: SomePercent,
+  fuel_unit: Name,
+  kwh_per_fuel_unit: Positive,
+}
+
+pub data Limits {
+  min_moisture_percent: Percent,
+  max_moisture_percent: Percent,
+  max_fruit_celsius: Celsius,
+}
+  where min_moisture_percent <= max_moisture_percent,
+    "has a min_moisture_percent above its max_moisture_percent"
+
+pub data Intervals { from_minutes: Minutes, to_minutes: Minutes, step_minutes: Minutes }
+  where from_minutes <= to_minutes, "has a from_minutes above its to_minutes"
+
+// The intervals to compare, shortest first. Both ends are included, even if the last step is short.
+pub fn Intervals.list(self) -> List<Minutes> {
+  var minutes = List<Minutes>()
+  for each in @from_minutes..@to_minutes by @step_minutes { minutes.push(each) }
+  minutes.push(@to_minutes)
+  minutes
+}
+
+pub fn parse(source: [u8]) -> Plan { json.decode_strict<Plan>(source, accepts_non_finite: false) }

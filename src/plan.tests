@@ -1,0 +1,51 @@
+import ./samples { example, example_with }
+
+test "the example is read, with its defaults" {
+  plan = parse(example)
+  expect plan.tunnel.places == 10
+  expect plan.fruit.sizes.map(size => size.diameter_mm) == [24.0, 27.0, 30.0]
+  expect plan.fruit.density_kg_per_m3 == 1200.0
+  expect plan.heat.max_output_kw is none
+}
+
+fn complaint(part: Str, replacement: Str) -> Text {
+  _ = parse(example_with(part, replacement)) catch e { return "{e}" }
+  "accepted"
+}
+
+test "a number out of range is refused by name" {
+  expect complaint(`"places": 10`, `"places": 0`) == `"tunnel.places": must be at least 1`
+  expect complaint(`"diameter_mm": 27`, `"diameter_mm": 0`)
+    == `"fruit.sizes[1].diameter_mm": must be above 0`
+  expect complaint(`"reused_percent": 75`, `"reused_percent": 100`)
+    == `"air.reused_percent": must be at least 0, and below 100`
+  expect complaint(`"air_celsius": 65`, `"air_celsius": 650`)
+    == `"heat.air_celsius": must be from 0 to 200`
+  expect complaint(`"step_minutes": 5`, `"step_minutes": 0`)
+    == `"intervals.step_minutes": must be at least 1`
+  expect complaint(`18000`, each(`1e999`, `"Infinity"`, `"NaN"`))
+    .starts_with(`"air.flow_kg_per_hour": `)
+}
+
+test "numbers that contradict each other are refused" {
+  expect complaint(`"share_percent": 50`, `"share_percent": 49`)
+    == `"fruit.sizes": must have shares that add up to 100`
+  expect complaint(`"min_moisture_percent": 18`, `"min_moisture_percent": 26`)
+    == `"limits": has a min_moisture_percent above its max_moisture_percent`
+  expect complaint(`"from_minutes": 30`, `"from_minutes": 76`)
+    == `"intervals": has a from_minutes above its to_minutes`
+  expect complaint(`90.5`, `0.905`) == `"outside": must be below the boiling point at its pressure`
+}
+
+test "a misspelled name is refused, and doesn't fall back on a default" {
+  expect complaint("pressure_kpa", "presure_kpa").contains("presure_kpa")
+}
+
+fn listed(from_minutes: Minutes, to_minutes: Minutes, step_minutes: Minutes) -> List<Minutes> {
+  Intervals { from_minutes, to_minutes, step_minutes }.list()
+}
+
+expect listed(30, 60, 15) == [30, 45, 60]
+expect listed(30, 50, 15) == [30, 45, 50]
+expect listed(30, 30, 15) == [30]
+expect listed(30, 40, Int.max_value()) == [30, 40]
