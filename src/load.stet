@@ -1,0 +1,38 @@
+// The fruit on one cart, and what it does to the air that passes.
+import ./air { Air, specific_heat }
+import ./batch { Batch }
+import ./plan { Plan }
+
+pub type Load { pub readonly batches: List<Batch> }  // in the order of the plan's sizes
+
+pub fn Load.new(plan: Plan) -> Load {
+  claim result.batches.size == plan.fruit.sizes.size
+
+  Load { batches: plan.fruit.sizes.map(size => Batch.new(plan, size)) }
+}
+
+pub fn Load.water_kg(self) -> F64 { @batches.sum(batch => batch.water_kg()) }
+
+pub fn Load.weight_kg(self) -> F64 { @batches.sum(batch => batch.dry_kg) + @water_kg() }
+
+// Blows `air_kg` of air through the cart in one step, and returns it as the next cart will get it.
+//
+// Air nears the state of the skins exponentially as it crosses the trays. That's the same as if
+// part of it reached that state, and the rest slipped by untouched. Each size gets some of the
+// first part, in proportion to its area.
+pub fn Load.dry(edit self, plan: Plan, air: Air, air_kg: F64, seconds: F64) -> Air {
+  area_m2 = @batches.sum(batch => batch.area_m2)
+  kj_per_degree = plan.drying.heat_transfer_w_per_m2_k / 1000.0 * area_m2 * seconds
+  transfer_units = kj_per_degree / (air_kg * specific_heat(air.humidity))
+  touching = -(-transfer_units).expm1()
+
+  var enthalpy = air.enthalpy(), humidity = air.humidity
+  for edit batch in @batches {
+    share = touching * batch.area_m2 / area_m2
+    touched = batch.dry(plan, air, share * air_kg, seconds)
+    enthalpy += share * (touched.enthalpy() - air.enthalpy())
+    humidity += share * (touched.humidity - air.humidity)
+  }
+
+  Air.with_enthalpy(enthalpy, humidity)
+}
