@@ -16,7 +16,7 @@
     "oswin_a": 0.16,
     "oswin_b": 0.65
   },
-  "air": { "flow_kg_per_hour": 18000, "reused_percent": 75 },
+  "air": { "flow_m3_per_hour": 18000, "reused_percent": 75 },
   "outside": { "celsius": 28, "relative_humidity_percent": 30, "pressure_kpa": 90.5 },
   "heat": { "air_celsius": 65, "efficiency_percent": 85, "fuel_unit": "m3", "kwh_per_fuel_unit": 9.6 },
   "limits": { "min_moisture_percent": 18, "max_moisture_percent": 25, "max_fruit_celsius": 68 },

@@ -9,6 +9,7 @@ pub const water_specific_heat = 4.186
 pub const vapor_specific_heat = 1.86
 const dry_air_specific_heat = 1.006
 
+const dry_air_gas_constant = 0.28706  // kJ/(kg K)
 const water_to_air_molar_mass = 0.622
 
 pub data Air {
@@ -41,6 +42,12 @@ pub fn Air.with_enthalpy(enthalpy: F64, humidity: F64) -> Air {
 
 pub fn Air.relative_humidity(self, pressure_kpa: F64) -> F64 {
   vapor_kpa(@humidity, pressure_kpa) / saturation_kpa(@celsius)
+}
+
+// The m³ that a kg of dry air fills, with its vapor.
+pub fn Air.volume(self, pressure_kpa: F64) -> F64 {
+  dry_m3 = dry_air_gas_constant * (@celsius + zero_celsius_in_kelvin) / pressure_kpa
+  dry_m3 * (1.0 + @humidity / water_to_air_molar_mass)
 }
 
 // The kJ that warm a kg of dry air, with its vapor, by one degree.

@@ -10,6 +10,7 @@ test "air at 25 °C and 50% agrees with a psychrometric chart" {
   air = Air.at_relative_humidity(25.0, 0.5, 101.325)
   expect air.humidity.is_near(0.0099, 0.0001)
   expect air.enthalpy().is_near(50.3, 0.3)
+  expect air.volume(101.325).is_near(0.858, 0.001)
   expect air.relative_humidity(101.325).is_near(0.5, 1e-12)
 }
 

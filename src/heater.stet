@@ -1,9 +1,15 @@
-// The air's way into the tunnel: reused exhaust is mixed with outside air, and then heated. The
-// burner's own fumes stay out of it.
+// The air's way into the tunnel: the fan draws part of the exhaust and makes up the rest with
+// outside air, and the burner heats the mixture. The burner's own fumes stay out of it.
 import ./air { Air }
 import ./plan { Heat, Plan }
 
-pub data Supply { air: Air, heat_kw: F64 }
+pub data Stream { air: Air, kg_per_second: F64 }  // of dry air
+
+pub data Supply {
+  stream: Stream,
+  heat_kw: F64,
+  vented_kg_per_second: F64,  // of water, beyond what the outside air brings in
+}
 
 pub fn outside_air(plan: Plan) -> Air {
   outside = plan.outside
@@ -14,14 +20,27 @@ pub fn outside_air(plan: Plan) -> Air {
   )
 }
 
-pub fn supply(plan: Plan, exhaust: Air) -> Supply {
-  mixed = outside_air(plan).mixed_with(exhaust, plan.air.reused_percent / 100.0)
+pub fn supply(plan: Plan, exhaust: Stream) -> Supply {
+  outside = outside_air(plan)
+  pressure_kpa = plan.outside.pressure_kpa
+
+  // A fan moves a fixed volume. A fixed mass of dry air would carry any amount of steam for free.
+  fan_m3 = plan.air.flow_m3_per_hour / 3600.0
+  exhaust_volume = exhaust.air.volume(pressure_kpa)
+  reused_kg = min(fan_m3 * plan.air.reused_percent / 100.0 / exhaust_volume, exhaust.kg_per_second)
+  fresh_kg = (fan_m3 - reused_kg * exhaust_volume) / outside.volume(pressure_kpa)
+  kg_per_second = reused_kg + fresh_kg
+  mixed = outside.mixed_with(exhaust.air, reused_kg / kg_per_second)
+
   wanted = Air { ..mixed, celsius: plan.heat.air_celsius }
-  kg_per_second = plan.air.flow_kg_per_hour / 3600.0
   heat_kw = output_kw(plan.heat, kg_per_second * (wanted.enthalpy() - mixed.enthalpy()))
+  heated = Air.with_enthalpy(mixed.enthalpy() + heat_kw / kg_per_second, mixed.humidity)
+
+  vented_air_kg = exhaust.kg_per_second - reused_kg
   Supply {
-    air: Air.with_enthalpy(mixed.enthalpy() + heat_kw / kg_per_second, mixed.humidity),
+    stream: Stream { air: heated, kg_per_second },
     heat_kw,
+    vented_kg_per_second: vented_air_kg * exhaust.air.humidity - fresh_kg * outside.humidity,
   }
 }
 

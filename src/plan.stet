@@ -56,8 +56,8 @@ pub data Drying {
   oswin_b: Positive,
 }
 
-// The flow is of dry air. If all of it were reused, water would have no way out.
-pub data Airflow { flow_kg_per_hour: Positive, reused_percent: PartialPercent }
+// Both are by volume, at the fan. If all the air were reused, water would have no way out.
+pub data Airflow { flow_m3_per_hour: Positive, reused_percent: PartialPercent }
 
 pub data Outside {
   celsius: Celsius,

@@ -24,7 +24,7 @@ test "a number out of range is refused by name" {
   expect complaint(`"step_minutes": 5`, `"step_minutes": 0`)
     == `"intervals.step_minutes": must be at least 1`
   expect complaint(`18000`, each(`1e999`, `"Infinity"`, `"NaN"`))
-    .starts_with(`"air.flow_kg_per_hour": `)
+    .starts_with(`"air.flow_m3_per_hour": `)
 }
 
 test "numbers that contradict each other are refused" {

@@ -1,6 +1,5 @@
 // The running tunnel: carts on the track, and air that goes round through them and the heater.
-import ./air { Air }
-import ./heater
+import ./heater { Stream }
 import ./load { Load }
 import ./plan { Direction, Minutes, Plan }
 import ./track { Cart, End, Track }
@@ -13,7 +12,7 @@ const water_tolerance = 1e-6
 
 pub type Tunnel {
   track: Track<Load>,
-  exhaust: Air,  // from the last step. Part of it is reused in the next.
+  exhaust: Stream,  // from the last step. Part of it is reused in the next.
 }
 
 // What happened between one push and the next.
@@ -28,7 +27,8 @@ pub data Cycle {
 pub data Unbalanced { fruit_lost_kg: F64, air_gained_kg: F64 }
 
 pub fn Tunnel.new(plan: Plan) -> Tunnel {
-  Tunnel { track: Track.new<Load>(plan.tunnel.places), exhaust: heater.outside_air(plan) }
+  exhaust = Stream { air: heater.outside_air(plan), kg_per_second: 0.0 }
+  Tunnel { track: Track.new<Load>(plan.tunnel.places), exhaust }
 }
 
 // Pushes in a wet cart, and returns the one that leaves, if the tunnel was full.
@@ -49,22 +49,20 @@ pub fn Tunnel.run(edit self, plan: Plan, minutes: Minutes) -> Cycle {
 
   steps = steps_per_stay.ceil_div(plan.tunnel.places)
   seconds = F64(minutes) * 60.0 / F64(steps)
-  air_kg = plan.air.flow_kg_per_hour / 3600.0 * seconds
-  vented_air_kg = air_kg * (1.0 - plan.air.reused_percent / 100.0)
-  outside = heater.outside_air(plan)
 
   water_before_kg = @water_kg()
   var air_gained_kg = 0.0, vented_kg = 0.0, heat_kj = 0.0
   for _ in 0..steps {
     supply = heater.supply(plan, @exhaust)
-    var stream = supply.air
+    air_kg = supply.stream.kg_per_second * seconds
+    var air = supply.stream.air
     @track.edit_loads(air_inlet(plan.tunnel.air_direction), (edit load) => {
-      stream = load.dry(plan, stream, air_kg, seconds)
+      air = load.dry(plan, air, air_kg, seconds)
     })
 
-    @exhaust = stream
-    air_gained_kg += air_kg * (stream.humidity - supply.air.humidity)
-    vented_kg += vented_air_kg * (stream.humidity - outside.humidity)
+    @exhaust = Stream { ..supply.stream, air }
+    air_gained_kg += air_kg * (air.humidity - supply.stream.air.humidity)
+    vented_kg += supply.vented_kg_per_second * seconds
     heat_kj += supply.heat_kw * seconds
   }
 

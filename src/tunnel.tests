@@ -28,7 +28,7 @@ test "the cart that the air meets first dries most" {
 
 test "numbers beyond what floats can balance give no answer" {
   var plan = example_plan()
-  plan.air.flow_kg_per_hour = each(1e20, 1e308)
+  plan.air.flow_m3_per_hour = each(1e20, 1e308)
   var tunnel = Tunnel.new(plan)
   _ = tunnel.push(plan)
   expect tunnel.run(plan, 60) fails Unbalanced { .. }
