@@ -12,3 +12,11 @@ pub fn example_with(part: Str, replacement: Str) -> List<u8> {
 
   example.replace(part, replacement)
 }
+
+// The example, cut down to three places with their share of the air, which is quicker to run.
+pub fn short_plan() -> Plan {
+  var short = example_plan()
+  short.tunnel.places = 3
+  short.air.flow_m3_per_hour = 6000.0
+  short
+}

@@ -1,0 +1,89 @@
+// Tries one push interval: starts an empty tunnel, and pushes until each cart is like the last.
+import ./heater
+import ./load { Load }
+import ./plan { Minutes, Plan }
+import ./tunnel { Cycle, Tunnel }
+
+// A round is as many pushes as there are places. Most tunnels settle in under ten.
+pub const max_rounds = 200
+
+// In steady running, a whole round of carts leaves within this many degrees and points of moisture.
+const exit_tolerance = 0.002
+
+// The water that a cart lost then also leaves by the vent, to within this share of the load.
+const vent_tolerance = 1e-5
+
+// One size of fruit, as it leaves.
+pub data Exit { moisture_percent: F64, peak_celsius: F64 }
+
+// The last cart of a run, and the interval that ended as it left.
+pub data Trial {
+  minutes: Minutes,
+  is_steady: Bool,
+  sizes: List<Exit>,  // in the order of the plan's sizes
+  dried_kg: F64,
+  lost_kg: F64,  // of water, over the cart's whole stay
+  vented_kg: F64,
+  fuel: F64,
+}
+
+pub fn Trial.carts_per_day(self) -> F64 { 24.0 * 60.0 / F64(@minutes) }
+pub fn Trial.dried_kg_per_day(self) -> F64 { @dried_kg * @carts_per_day() }
+pub fn Trial.fuel_per_day(self) -> F64 { @fuel * @carts_per_day() }
+pub fn Trial.fuel_per_tonne(self) -> F64 { @fuel / @dried_kg * 1000.0 }
+
+fn measure(plan: Plan, minutes: Minutes, load: Load, cycle: Cycle) -> Trial {
+  Trial {
+    minutes,
+    is_steady: false,
+    sizes: load.batches.map(batch => Exit {
+      moisture_percent: batch.moisture_percent(),
+      peak_celsius: batch.peak_celsius,
+    }),
+    dried_kg: load.weight_kg(),
+    lost_kg: plan.tunnel.cart_load_kg - load.weight_kg(),
+    vented_kg: cycle.vented_kg,
+    fuel: heater.fuel_for(plan.heat, cycle.heat_kj),
+  }
+}
+
+fn Trial.repeats(self, earlier: Trial) -> Bool {
+  every at, exit in @sizes {
+    exit.moisture_percent.is_near(earlier.sizes[at].moisture_percent, exit_tolerance)
+      and exit.peak_celsius.is_near(earlier.sizes[at].peak_celsius, exit_tolerance)
+  }
+}
+
+// Carts can look alike while water still builds up behind them. This tells the two apart.
+fn Trial.vents_its_water(self, plan: Plan) -> Bool {
+  (@lost_kg - @vented_kg).abs() <= vent_tolerance * plan.tunnel.cart_load_kg
+}
+
+pub fn run(plan: Plan, minutes: Minutes, round_limit: Int = max_rounds) -> Trial {
+  var tunnel = Tunnel.new(plan)
+  for _ in 0..plan.tunnel.places - 1 {
+    _ = tunnel.push(plan)
+    _ = tunnel.run(plan, minutes)
+  }
+
+  _ = tunnel.push(plan)
+  var latest = next_cart(edit tunnel, plan, minutes)
+  for _ in 0..round_limit {
+    earlier = copy latest
+    var is_steady = true
+    for _ in 0..plan.tunnel.places {
+      latest = next_cart(edit tunnel, plan, minutes)
+      is_steady = is_steady and latest.repeats(earlier)
+    }
+
+    if is_steady and latest.vents_its_water(plan) { return Trial { ..latest, is_steady } }
+  }
+
+  latest
+}
+
+fn next_cart(edit tunnel: Tunnel, plan: Plan, minutes: Minutes) -> Trial {
+  cycle = tunnel.run(plan, minutes)
+  cart = tunnel.push(plan) else panic("a full tunnel gives a cart at every push")
+  measure(plan, minutes, cart.load, cycle)
+}

@@ -1,0 +1,106 @@
+import ./plan { Direction, FruitSize }
+import ./samples { example_plan, short_plan }
+
+test "a longer interval leaves every size drier and warmer, for less output and more fuel a tonne" {
+  plan = short_plan()
+  short = run(plan, 100)
+  long = run(plan, 200)
+  expect short.is_steady and long.is_steady
+  for at, exit in long.sizes {
+    expect exit.moisture_percent < short.sizes[at].moisture_percent
+    expect exit.peak_celsius > short.sizes[at].peak_celsius
+  }
+
+  expect long.dried_kg_per_day() < short.dried_kg_per_day()
+  expect long.fuel_per_tonne() > short.fuel_per_tonne()
+}
+
+test "reusing air saves fuel, and leaves the fruit wetter" {
+  var fresh = short_plan(), reusing = short_plan()
+  fresh.air.reused_percent = 0.0
+  reusing.air.reused_percent = 90.0
+  a = run(fresh, 150)
+  b = run(reusing, 150)
+  expect b.fuel < a.fuel / 2.0 and b.dried_kg > a.dried_kg
+}
+
+test "a tunnel that's still changing isn't called steady" {
+  // Little air, so the wet front takes dozens of rounds to find its place.
+  var plan = example_plan()
+  plan.air.flow_m3_per_hour = 2000.0
+  expect not run(plan, 330, round_limit: 3).is_steady
+}
+
+test "daily figures follow from one cart's" {
+  trial = Trial {
+    minutes: 90,
+    is_steady: true,
+    sizes: [],
+    dried_kg: 250.0,
+    lost_kg: 50.0,
+    vented_kg: 50.0,
+    fuel: 10.0,
+  }
+
+  expect trial.dried_kg_per_day() == 4000.0
+  expect trial.fuel_per_day() == 160.0
+  expect trial.fuel_per_tonne() == 40.0
+}
+
+type Level = low | usual | high
+
+fn Level.of(self, low: F64, usual: F64, high: F64) -> F64 {
+  match self {
+    :low => low
+    :usual => usual
+    :high => high
+  }
+}
+
+test "in any weather and at any setting, a cart's water leaves by the vent" (
+  start: Level,
+  flow: Level,
+  reuse: Level,
+  heat: Level,
+  damp: Level,
+  diameter: Level,
+  interval: Level,
+  direction: Direction,
+) {
+  set_time_limit(120s)
+  var plan = short_plan()
+  plan.tunnel.places = 2
+  plan.tunnel.air_direction = direction
+  plan.fruit.sizes = [
+    FruitSize { name: "one", diameter_mm: diameter.of(1.0, 30.0, 80.0), share_percent: 100.0 },
+  ]
+  plan.fruit.start_moisture_percent = start.of(0.0, 45.0, 99.0)
+  plan.air.flow_m3_per_hour = flow.of(100.0, 6000.0, 1e6)
+  plan.air.reused_percent = reuse.of(0.0, 75.0, 99.0)
+  plan.heat.air_celsius = heat.of(0.0, 65.0, 200.0)
+  plan.outside.relative_humidity_percent = damp.of(0.0, 30.0, 100.0)
+
+  trial = run(plan, match interval {
+    :low => 1
+    :usual => 200
+    :high => 10_000
+  })
+
+  expect trial.is_steady
+  expect trial.lost_kg.is_near(trial.vented_kg, 0.003)
+  expect trial.fuel >= 0.0
+  expect trial.sizes.all(
+    exit => -1e-9 <= exit.moisture_percent < 100.0 and exit.peak_celsius >= 28.0
+  )
+}
+
+test "a tunnel that's nearly sealed and full of steam settles" {
+  var plan = short_plan()
+  plan.tunnel.places = 2
+  plan.fruit.sizes = [FruitSize { name: "one", diameter_mm: 1.0, share_percent: 100.0 }]
+  plan.air.flow_m3_per_hour = 100.0
+  plan.air.reused_percent = 99.0
+  plan.heat.air_celsius = 200.0
+  plan.outside.relative_humidity_percent = 100.0
+  expect run(plan, 200).is_steady
+}
