@@ -17,9 +17,9 @@ pub fn Load.weight_kg(self) -> F64 { @batches.sum(batch => batch.dry_kg) + @wate
 
 // Blows `air_kg` of air through the cart in one step, and returns it as the next cart will get it.
 //
-// Air nears the state of the skins exponentially as it crosses the trays. That's the same as if
-// part of it reached that state, and the rest slipped by untouched. Each size gets some of the
-// first part, in proportion to its area.
+// Each size lies on its own trays, and gets air in proportion to its area. Air nears the state of
+// the skins exponentially as it crosses them. That's the same as if part of it reached that state,
+// and the rest slipped by untouched. It's all mixed again before the next cart.
 pub fn Load.dry(edit self, plan: Plan, air: Air, air_kg: F64, seconds: F64) -> Air {
   area_m2 = @batches.sum(batch => batch.area_m2)
   kj_per_degree = plan.drying.heat_transfer_w_per_m2_k / 1000.0 * area_m2 * seconds

@@ -1,3 +1,4 @@
+import ./model
 import ./plan { Direction, FruitSize }
 import ./samples { example_plan, short_plan }
 
@@ -103,4 +104,30 @@ test "a tunnel that's nearly sealed and full of steam settles" {
   plan.heat.air_celsius = 200.0
   plan.outside.relative_humidity_percent = 100.0
   expect run(plan, 200).is_steady
+}
+
+test "agrees with the plain model" {
+  set_time_limit(120s)
+  var plan = short_plan()
+  plan.tunnel.air_direction = each(:against_carts, :with_carts)
+  match each(0..4) {
+    0 => {}
+    1 => plan.air.reused_percent = 0.0
+    2 => plan.heat.max_output_kw = 30.0
+    else => {
+      plan.fruit.start_moisture_percent = 75.0
+      plan.air.reused_percent = 90.0
+      plan.heat.air_celsius = 80.0
+    }
+  }
+
+  trial = run(plan, 130)
+  expected = model.run(plan, 130, pushes: 15)
+  for at, exit in trial.sizes {
+    expect exit.moisture_percent.is_near(expected.moisture_percent[at], 0.1)
+    expect exit.peak_celsius.is_near(expected.peak_celsius[at], 0.1)
+  }
+
+  expect trial.dried_kg.is_near(expected.dried_kg, 0.002 * expected.dried_kg)
+  expect trial.fuel.is_near(expected.fuel, 0.005 * expected.fuel)
 }

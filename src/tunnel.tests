@@ -33,3 +33,35 @@ test "numbers beyond what floats can balance give no answer" {
   _ = tunnel.push(plan)
   expect tunnel.run(plan, 60) fails Unbalanced { .. }
 }
+
+fn Tunnel.heat_kj(self) -> F64 {
+  @track.carts.sum(cart => {
+    cart.load.batches.sum(batch => (1.5 * batch.dry_kg + 4.186 * batch.water_kg()) * batch.celsius)
+  })
+}
+
+test "the burner's heat is all found in the vented air and the fruit" {
+  // With this many places, a run is a single step, so the test sees all of the exhaust.
+  var plan = example_plan()
+  plan.tunnel.places = steps_per_stay
+  plan.air.reused_percent = each(0.0, 75.0)
+  plan.heat.max_output_kw = each(50.0, 1000.0)
+  outside = heater.outside_air(plan)
+  var tunnel = Tunnel.new(plan)
+  for _ in 0..3 { _ = tunnel.push(plan) }
+
+  start_kj = tunnel.heat_kj()
+  var burned_kj = 0.0, vented_kj = 0.0
+  for _ in 0..200 {
+    exhaust = tunnel.exhaust
+    burned_kj += tunnel.run(plan, 1).heat_kj
+    wanted_kg = 5.0 * plan.air.reused_percent / 100.0 / exhaust.air.volume(90.5)
+    reused_kg = min(wanted_kg, exhaust.kg_per_second)
+    vented_kj += 60.0 * (exhaust.kg_per_second - reused_kg) * exhaust.air.enthalpy()
+    vented_kj -= 60.0 * (tunnel.exhaust.kg_per_second - reused_kg) * outside.enthalpy()
+  }
+
+  in_duct_kj = 60.0 * tunnel.exhaust.kg_per_second * tunnel.exhaust.air.enthalpy()
+  expect burned_kj > 500_000.0
+  expect burned_kj.is_near(vented_kj + in_duct_kj + tunnel.heat_kj() - start_kj, 0.001)
+}
