@@ -1,4 +1,5 @@
-import ./plan { Plan }
+import ./plan { Minutes, Plan }
+import ./trial { Exit, Trial }
 
 pub const example: [u8] = embed "../examples/malatya.json"
 
@@ -19,4 +20,17 @@ pub fn short_plan() -> Plan {
   short.tunnel.places = 3
   short.air.flow_m3_per_hour = 6000.0
   short
+}
+
+// A steady trial with these moistures, whose fruit all peaked at one temperature.
+pub fn made_up_trial(minutes: Minutes, moistures: [F64], peak_celsius: F64 = 60.0) -> Trial {
+  Trial {
+    minutes,
+    is_steady: true,
+    sizes: moistures.map(moisture_percent => Exit { moisture_percent, peak_celsius }),
+    dried_kg: 200.0,
+    lost_kg: 100.0,
+    vented_kg: 100.0,
+    fuel: 10.0,
+  }
 }
