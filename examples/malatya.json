@@ -20,5 +20,5 @@
   "outside": { "celsius": 28, "relative_humidity_percent": 30, "pressure_kpa": 90.5 },
   "heat": { "air_celsius": 65, "efficiency_percent": 85, "fuel_unit": "m3", "kwh_per_fuel_unit": 9.6 },
   "limits": { "min_moisture_percent": 18, "max_moisture_percent": 25, "max_fruit_celsius": 68 },
-  "intervals": { "from_minutes": 30, "to_minutes": 75, "step_minutes": 5 }
+  "intervals": { "from_minutes": 30, "to_minutes": 60, "step_minutes": 5 }
 }

@@ -1,0 +1,30 @@
+import ./samples { example_plan, made_up_trial }
+
+test "each row names the sizes that are at fault" {
+  trials = [
+    made_up_trial(30, [24.0, 26.0, 28.0]),
+    made_up_trial(60, [18.0, 20.0, 25.0]),
+    made_up_trial(90, [17.0, 20.0, 26.0], 70.0),
+    Trial { ..made_up_trial(120, [20.0, 20.0, 20.0]), is_steady: false },
+  ]
+
+  expect write(example_plan(), trials, trials[1]) == """
+    Push  Stay    small   medium    large  Peak  Output    Fuel  Fuel  Verdict
+     min     h  % water  % water  % water    °C  kg/day  m3/day  m3/t
+      30   5.0     24.0     26.0     28.0  60.0    9600   480.0  50.0  too wet: medium, large
+      60  10.0     18.0     20.0     25.0  60.0    4800   240.0  50.0  workable
+      90  15.0     17.0     20.0     26.0  70.0    3200   160.0  50.0  too wet: large; too dry: small; too hot: small, medium, large
+     120  20.0     20.0     20.0     20.0  60.0    2400   120.0  50.0  never settled
+
+    Recommended: push a cart every 60 minutes.
+    That gives 4800 kg of dried fruit a day, for 240.0 m3 of fuel.
+    Each cart loses 100.00 kg of water, and the air carries off 100.00 kg.
+
+    """
+}
+
+test "the peak is that of the hottest size" {
+  var trial = made_up_trial(60, [20.0, 20.0, 20.0])
+  trial.sizes[each(0..3)].peak_celsius = 66.6
+  expect comparison_row(example_plan(), trial)[5] == "66.6"
+}
