@@ -11,7 +11,12 @@ pub type SomePercent = F64 where 0.0 < it <= 100.0, "must be above 0, and at mos
 pub type PartialPercent = F64 where 0.0 <= it < 100.0, "must be at least 0, and below 100"
 pub type Celsius = F64 where 0.0 <= it <= 200.0, "must be from 0 to 200"
 pub type Minutes = Int where it >= 1, "must be at least 1"
-pub type Name = Text where not it.is_blank(), "can't be blank"
+pub type Name = Text where is_printable(it), "can't be blank, or have control characters"
+
+fn is_printable(name: Str) -> Bool {
+  not name.is_blank()
+    and not name.char_list().any(char => char.is_unsafe_to_print() or char is '\n' | '\t')
+}
 
 pub data Plan is Json {
   tunnel: Layout,

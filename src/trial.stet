@@ -32,8 +32,16 @@ pub fn Trial.dried_kg_per_day(self) -> F64 { @dried_kg * @carts_per_day() }
 pub fn Trial.fuel_per_day(self) -> F64 { @fuel * @carts_per_day() }
 pub fn Trial.fuel_per_tonne(self) -> F64 { @fuel / @dried_kg * 1000.0 }
 
+pub data Overflow {}
+
+pub Overflow is Shown {
+  fn text(self) -> LogLine {
+    "the totals are too large to work out. Look for an extreme number in the plan"
+  }
+}
+
 fn measure(plan: Plan, minutes: Minutes, load: Load, cycle: Cycle) -> Trial {
-  Trial {
+  trial = Trial {
     minutes,
     is_steady: false,
     sizes: load.batches.map(batch => Exit {
@@ -45,6 +53,10 @@ fn measure(plan: Plan, minutes: Minutes, load: Load, cycle: Cycle) -> Trial {
     vented_kg: cycle.vented_kg,
     fuel: heater.fuel_for(plan.heat, cycle.heat_kj),
   }
+
+  totals = [trial.dried_kg_per_day(), trial.fuel_per_day(), trial.fuel_per_tonne()]
+  if not totals.all(total => total.is_finite()) { fail Overflow {} }
+  trial
 }
 
 fn Trial.repeats(self, earlier: Trial) -> Bool {

@@ -26,6 +26,12 @@ pub data Cycle {
 // Only numbers too extreme for floats are known to cause this.
 pub data Unbalanced { fruit_lost_kg: F64, air_gained_kg: F64 }
 
+pub Unbalanced is Shown {
+  fn text(self) -> LogLine {
+    "the water doesn't balance: the fruit lost {@fruit_lost_kg} kg, and the air gained {@air_gained_kg} kg. Look for an extreme number in the plan"
+  }
+}
+
 pub fn Tunnel.new(plan: Plan) -> Tunnel {
   exhaust = Stream { air: heater.outside_air(plan), kg_per_second: 0.0 }
   Tunnel { track: Track.new<Load>(plan.tunnel.places), exhaust }
