@@ -1,16 +1,12 @@
 // Words the comparison for the operator.
 import unicode
+import ./advice
 import ./plan { Plan }
 import ./trial { Trial }
 import ./verdict { Fault }
 
 pub fn write(plan: Plan, trials: [Trial], chosen: Trial?) -> Text {
-  ending = if chosen is some(best) {
-    recommendation(plan, best)
-  } else {
-    "No interval that was tried is workable.\n"
-  }
-
+  ending = if chosen is some(best) { recommendation(plan, best) } else { next_steps(plan, trials) }
   "{comparison(plan, trials)}\n{ending}"
 }
 
@@ -68,4 +64,10 @@ fn recommendation(plan: Plan, trial: Trial) -> Text {
     Each cart loses {trial.lost_kg.to_fixed(2)} kg of water, and the air carries off {trial.vented_kg.to_fixed(2)} kg.
 
     """
+}
+
+fn next_steps(plan: Plan, trials: [Trial]) -> Text {
+  var text = "No interval that was tried is workable.\n"
+  if advice.suggest(plan.limits, trials) is some(found) { text.add("{found.sentence()}\n") }
+  text
 }

@@ -28,3 +28,9 @@ test "the peak is that of the hottest size" {
   trial.sizes[each(0..3)].peak_celsius = 66.6
   expect comparison_row(example_plan(), trial)[5] == "66.6"
 }
+
+test "if nothing works, the report says what to try" {
+  trials = [made_up_trial(30, [24.0, 25.0, 26.0]), made_up_trial(60, [17.0, 18.0, 19.0])]
+  expect write(example_plan(), trials, none)
+    .ends_with("is workable.\nTry smaller steps between 30 and 60 minutes.\n")
+}

@@ -1,0 +1,17 @@
+import ./samples { example_plan, made_up_trial }
+
+fn advice_for(trials: [Trial]) -> Advice? { suggest(example_plan().limits, trials) }
+
+fn wet(minutes: Minutes) -> Trial { made_up_trial(minutes, [24.0, 26.0]) }
+fn dry(minutes: Minutes) -> Trial { made_up_trial(minutes, [17.0, 19.0]) }
+
+expect advice_for([wet(30), wet(40)]) == :try_longer
+expect advice_for([dry(30), dry(40)]) == :try_shorter
+expect advice_for([wet(20), wet(30), dry(40), dry(50)]) == :try_between(30, 40)
+expect advice_for([wet(30), made_up_trial(40, [17.0, 26.0]), dry(50)]) == :sort_the_sizes
+expect advice_for([wet(30), made_up_trial(40, [20.0, 22.0], 70.0), dry(50)]) == :cool_the_air
+
+test "there's no advice where no minute is left to try, or nothing settled" {
+  expect advice_for([wet(30), dry(31)]) is none
+  expect advice_for([Trial { ..wet(30), is_steady: false }]) is none
+}
