@@ -46,28 +46,26 @@ pub fn Skin.greatest_loss(self) -> F64 { @if_sealed / @drop_per_loss }
 // are solved in a form that never subtracts, which keeps rounding from losing water.
 pub fn Shells.step(edit self, fourier: F64, choose_loss: fn(Skin) -> F64) -> F64 {
   // Going outward, fold each shell into the next, which feels a share of its room and its water.
-  var room = [0.0; count], water = [0.0; count]
-  var inner_room = 0.0, inner_water = 0.0
-  for shell in 0..count {
-    room[shell] = volumes[shell] + inner_room
-    water[shell] = volumes[shell] * @moisture[shell] + inner_water
+  // That leaves each shell's new moisture as a part of its own, plus that share of the next one's.
+  last = count - 1
+  var own = [0.0; count], felt = [0.0; count]
+  var room = volumes[0], water = volumes[0] * @moisture[0]
+  for shell in 0..last {
     link = fourier * conductances[shell]
-    felt = link / (room[shell] + link)
-    inner_room = felt * room[shell]
-    inner_water = felt * water[shell]
+    own[shell] = water / (room + link)
+    felt[shell] = link / (room + link)
+    room = volumes[shell + 1] + felt[shell] * room
+    water = volumes[shell + 1] * @moisture[shell + 1] + felt[shell] * water
   }
 
-  last = count - 1
   loss = choose_loss(Skin {
-    if_sealed: water[last] / room[last],
-    drop_per_loss: 1.0 / room[last] + 1.0 / (fourier * conductances[last]),
+    if_sealed: water / room,
+    drop_per_loss: 1.0 / room + 1.0 / (fourier * conductances[last]),
   })
 
-  // Going inward, each shell's moisture follows from the one outside it.
-  @moisture[last] = (water[last] - loss) / room[last]
+  @moisture[last] = (water - loss) / room
   for shell in reverse 0..last {
-    link = fourier * conductances[shell]
-    @moisture[shell] = (water[shell] + link * @moisture[shell + 1]) / (room[shell] + link)
+    @moisture[shell] = own[shell] + felt[shell] * @moisture[shell + 1]
   }
 
   loss
