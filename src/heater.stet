@@ -48,6 +48,7 @@ pub fn supply(plan: Plan, exhaust: Stream) -> Supply {
 fn output_kw(heat: Heat, needed_kw: F64) -> F64 {
   claim not (result < 0.0)
   claim if heat.max_output_kw is some(limit) { not (result > limit) }
+  claim if 0.0 <= needed_kw <= (heat.max_output_kw else needed_kw) { result == needed_kw }
 
   if needed_kw < 0.0 { return 0.0 }
   if heat.max_output_kw is some(limit) and needed_kw > limit { limit } else { needed_kw }
