@@ -18,3 +18,20 @@
 4. If any interval that was compared works, the shortest such one is recommended.
 5. The water that the fruit loses is the water that the air gains, within tolerance.
 6. The fuel that's reported pays for all the heat that leaves in the air and the fruit.
+
+## Other rules
+- The limits are inclusive, and are applied before rounding. So 25.04% is too wet for a limit of 25,
+  though it prints as 25.0.
+- Both ends of the range of intervals are tried, even if the last step is short. Nothing between the
+  steps is tried.
+- The shares of the sizes have to add up to 100, give or take 0.1, and are then scaled to fill the cart.
+- Temperatures in the plan have to be from 0 to 200 °C, where the formulas for water hold. Less than
+  100% of the air can be reused.
+- An unknown field in the plan is an error, so that a misspelling can't fall back on a default.
+- The burner never cools. Air that's already above the set temperature goes in as it is.
+- Fruit that's cold or very dry takes up water from humid air. That warms it, so its peak can be a
+  little above the set temperature, and the water that a cart loses can be negative.
+- A push takes no time, and lets no heat out.
+- Running is steady once a whole tunnel's worth of carts leave alike, to 0.002 points of moisture and
+  0.002 °C. If that hasn't happened after 200 tunnels' worth, the row says "never settled", shows the
+  last cart, and isn't recommended.
