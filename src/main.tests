@@ -1,6 +1,8 @@
 // These tests run the real main on a simulated machine.
+import json
 import server/scenarios { CommandResult, run_command, start_command }
-import ./samples { example, example_with }
+import ./plan { Celsius, FruitSize, Intervals, Minutes, Plan, Sizes }
+import ./samples { example, example_plan, example_with }
 
 const intervals = `"from_minutes": 30, "to_minutes": 60`
 
@@ -44,6 +46,151 @@ test "fruit that overheats isn't recommended, though it's dry enough" with scena
       "  too hot: small, medium, large\n\nNo interval that was tried is workable.\n"
     )
   })
+}
+
+const uneven_sizes: Sizes = [
+  FruitSize { name: "small", diameter_mm: 20.0, share_percent: 30.0 },
+  FruitSize { name: "medium", diameter_mm: 28.0, share_percent: 40.0 },
+  FruitSize { name: "large", diameter_mm: 36.0, share_percent: 30.0 },
+]
+
+// The example with other temperatures, at other intervals.
+fn plan_at(air: Celsius, fruit_limit: Celsius, from: Minutes, to: Minutes, step: Minutes) -> Plan {
+  var changed = example_plan()
+  changed.heat.air_celsius = air
+  changed.limits.max_fruit_celsius = fruit_limit
+  changed.intervals = Intervals { from_minutes: from, to_minutes: to, step_minutes: step }
+  changed
+}
+
+fn expect_nothing_works(given: Plan, stdout: Str) {
+  with_tool(() => {
+    scenarios.write_file("plan.json", json.encode(given))
+    expect run_command("plan.json") == CommandResult { exit_code: 1, stdout }
+  })
+}
+
+test "fruit that's too wet and too hot calls for cooler air, not more heat" with scenarios {
+  given = plan_at(air: 80.0, fruit_limit: 68.0, from: 15, to: 25, step: 5)
+  stdout = """
+    Push  Stay    small   medium    large  Peak  Output    Fuel  Fuel  Verdict
+     min     h  % water  % water  % water    °C  kg/day  m3/day  m3/t
+      15   2.5     31.4     33.1     34.5  69.1   23667   579.2  24.5  too wet: small, medium, large; too hot: small, medium, large
+      20   3.3     26.5     28.7     30.6  72.5   16652   551.6  33.1  too wet: small, medium, large; too hot: small, medium, large
+      25   4.2     22.1     24.8     27.0  74.5   12621   523.3  41.5  too wet: large; too hot: small, medium, large
+
+    No interval that was tried is workable.
+    The fruit overheats by the time it's dry. Try cooler air.
+
+    """
+  expect_nothing_works(given, stdout)
+}
+
+test "there's no looking between two intervals when the shorter is already too hot" with scenarios {
+  given = plan_at(air: 80.0, fruit_limit: 68.0, from: 20, to: 40, step: 20)
+  stdout = """
+    Push  Stay    small   medium    large  Peak  Output    Fuel  Fuel  Verdict
+     min     h  % water  % water  % water    °C  kg/day  m3/day  m3/t
+      20   3.3     26.5     28.7     30.6  72.5   16652   551.6  33.1  too wet: small, medium, large; too hot: small, medium, large
+      40   6.7     12.5     15.6     18.5  77.5    7039   452.2  64.2  too dry: small, medium; too hot: small, medium, large
+
+    No interval that was tried is workable.
+    The fruit overheats by the time it's dry. Try cooler air.
+
+    """
+  expect_nothing_works(given, stdout)
+}
+
+test "one hot row calls for cooler air, though another is only too wet" with scenarios {
+  given = plan_at(air: 65.0, fruit_limit: 61.0, from: 30, to: 35, step: 5)
+  stdout = """
+    Push  Stay    small   medium    large  Peak  Output    Fuel  Fuel  Verdict
+     min     h  % water  % water  % water    °C  kg/day  m3/day  m3/t
+      30   5.0     24.9     27.3     29.2  60.7   10879   382.5  35.2  too wet: medium, large
+      35   5.8     22.1     24.7     26.9  61.5    9009   367.3  40.8  too wet: large; too hot: small, medium
+
+    No interval that was tried is workable.
+    The fruit overheats by the time it's dry. Try cooler air.
+
+    """
+  expect_nothing_works(given, stdout)
+}
+
+test "cooler air comes before drying the sizes apart" with scenarios {
+  var given = plan_at(air: 65.0, fruit_limit: 60.0, from: 30, to: 40, step: 10)
+  given.fruit.sizes = uneven_sizes
+  stdout = """
+    Push  Stay    small   medium    large  Peak  Output    Fuel  Fuel  Verdict
+     min     h  % water  % water  % water    °C  kg/day  m3/day  m3/t
+      30   5.0     20.7     27.9     32.0  61.4   10886   382.0  35.1  too wet: medium, large; too hot: small, medium
+      40   6.7     14.9     23.2     28.3  62.8    7672   351.9  45.9  too wet: large; too dry: small; too hot: small, medium, large
+
+    No interval that was tried is workable.
+    The fruit overheats by the time it's dry. Try cooler air.
+
+    """
+  expect_nothing_works(given, stdout)
+}
+
+test "a row that's too hot and too dry still leaves shorter intervals to try" with scenarios {
+  given = plan_at(air: 65.0, fruit_limit: 62.3, from: 35, to: 45, step: 10)
+  stdout = """
+    Push  Stay    small   medium    large  Peak  Output    Fuel  Fuel  Verdict
+     min     h  % water  % water  % water    °C  kg/day  m3/day  m3/t
+      35   5.8     22.1     24.7     26.9  61.5    9009   367.3  40.8  too wet: large
+      45   7.5     17.4     20.4     22.8  62.5    6624   340.4  51.4  too dry: small; too hot: small
+
+    No interval that was tried is workable.
+    Try smaller steps between 35 and 45 minutes.
+
+    """
+  expect_nothing_works(given, stdout)
+}
+
+test "wet fruit that isn't too hot calls for longer intervals" with scenarios {
+  given = plan_at(air: 65.0, fruit_limit: 68.0, from: 30, to: 35, step: 5)
+  stdout = """
+    Push  Stay    small   medium    large  Peak  Output    Fuel  Fuel  Verdict
+     min     h  % water  % water  % water    °C  kg/day  m3/day  m3/t
+      30   5.0     24.9     27.3     29.2  60.7   10879   382.5  35.2  too wet: medium, large
+      35   5.8     22.1     24.7     26.9  61.5    9009   367.3  40.8  too wet: large
+
+    No interval that was tried is workable.
+    The fruit stays too wet. Try longer intervals, more heat or more fresh air.
+
+    """
+  expect_nothing_works(given, stdout)
+}
+
+test "fruit that's too hot and too dry in every row calls for shorter intervals" with scenarios {
+  given = plan_at(air: 80.0, fruit_limit: 68.0, from: 35, to: 40, step: 5)
+  stdout = """
+    Push  Stay    small   medium    large  Peak  Output    Fuel  Fuel  Verdict
+     min     h  % water  % water  % water    °C  kg/day  m3/day  m3/t
+      35   5.8     15.1     18.3     21.0  76.7    8301   473.1  57.0  too dry: small; too hot: small, medium, large
+      40   6.7     12.5     15.6     18.5  77.5    7039   452.2  64.2  too dry: small, medium; too hot: small, medium, large
+
+    No interval that was tried is workable.
+    The fruit gets too dry. Try shorter intervals or less heat.
+
+    """
+  expect_nothing_works(given, stdout)
+}
+
+test "sizes are dried apart if the only hot row has one too dry" with scenarios {
+  var given = plan_at(air: 65.0, fruit_limit: 62.0, from: 30, to: 40, step: 10)
+  given.fruit.sizes = uneven_sizes
+  stdout = """
+    Push  Stay    small   medium    large  Peak  Output    Fuel  Fuel  Verdict
+     min     h  % water  % water  % water    °C  kg/day  m3/day  m3/t
+      30   5.0     20.7     27.9     32.0  61.4   10886   382.0  35.1  too wet: medium, large
+      40   6.7     14.9     23.2     28.3  62.8    7672   351.9  45.9  too wet: large; too dry: small; too hot: small
+
+    No interval that was tried is workable.
+    Some sizes are too dry while others are still too wet. Dry them apart, or reuse more air.
+
+    """
+  expect_nothing_works(given, stdout)
 }
 
 fn refusal(message: Str) -> CommandResult {
