@@ -12,6 +12,22 @@ pub type Advice =
 
 // The trials come shortest first. Returns none if they point nowhere.
 pub fn suggest(limits: Limits, trials: [Trial]) -> Advice? {
+  claim (result == :cool_the_air) == any trial in trials { calls_for_cooler_air(limits, trial) }
+
+  // The packer is never told to add heat or time when fruit is already too hot.
+  claim if result is some(advice) and adds_heat_or_time(advice) {
+    every trial in trials {
+      if trial.is_steady { stays_cool(limits, trial) }
+    }
+  }
+
+  // Nor are they sent to look above an interval that overheats the fruit before it's too dry.
+  claim if result is some(:try_between(shorter, _)) {
+    every trial in trials {
+      if trial.minutes == shorter { not calls_for_cooler_air(limits, trial) }
+    }
+  }
+
   steady = trials.filter(trial => trial.is_steady)
   if steady.is_empty() { return none }
 
@@ -35,6 +51,25 @@ pub fn suggest(limits: Limits, trials: [Trial]) -> Advice? {
     :try_shorter
   } else {
     none
+  }
+}
+
+spec fn stays_cool(limits: Limits, trial: Trial) -> Bool {
+  every exit in trial.sizes { exit.peak_celsius <= limits.max_fruit_celsius }
+}
+
+// It settled, with some size too hot and none too dry.
+spec fn calls_for_cooler_air(limits: Limits, trial: Trial) -> Bool {
+  trial.is_steady
+    and not stays_cool(limits, trial)
+    and every exit in trial.sizes { exit.moisture_percent >= limits.min_moisture_percent }
+}
+
+// Every case is listed, so that new advice has to be put on one side or the other.
+spec fn adds_heat_or_time(advice: Advice) -> Bool {
+  match advice {
+    :try_longer => true
+    :cool_the_air | :try_between(_, _) | :sort_the_sizes | :try_shorter => false
   }
 }
 

@@ -1,4 +1,5 @@
 import ./samples { example_plan, made_up_trial }
+import ./trial { Exit }
 
 test "each row names the sizes that are at fault" {
   trials = [
@@ -33,4 +34,42 @@ test "if nothing works, the report says what to try" {
   trials = [made_up_trial(30, [24.0, 25.0, 26.0]), made_up_trial(60, [17.0, 18.0, 19.0])]
   expect write(example_plan(), trials, none)
     .ends_with("is workable.\nTry smaller steps between 30 and 60 minutes.\n")
+}
+
+// Each of these is at a limit of the example's, or just outside it.
+table Moisture | percent: F64 {
+  below        | 17.9
+  lowest       | 18.0
+  highest      | 25.0
+  above        | 25.1
+}
+
+table Peak | celsius: F64 {
+  highest  | 68.0
+  above    | 68.1
+}
+
+data Row { is_steady: Bool, sizes: [(Moisture, Peak); 3] }
+
+// The claims on advice.suggest end at its answer. This reads the report, as the packer would.
+test "the advice agrees with what the table says is too hot" (rows: List<Row>) {
+  var trials = List<Trial>()
+  for at, row in rows {
+    sizes = row.sizes.map(((moisture, peak)) => Exit {
+      moisture_percent: moisture.percent,
+      peak_celsius: peak.celsius,
+    })
+
+    trials.push(Trial { ..made_up_trial(10 * (at + 1), []), is_steady: row.is_steady, sizes })
+  }
+
+  plan = example_plan()
+  unworkable = trials.filter(trial => not verdict.is_workable(plan.limits, trial))
+  report = write(plan, unworkable, none)
+  hot_rows = report.lines().filter(line => line.contains("too hot:"))
+  advises_cooling = report.ends_with("The fruit overheats by the time it's dry. Try cooler air.\n")
+  expect advises_cooling == hot_rows.any(line => not line.contains("too dry:"))
+  if not hot_rows.is_empty() {
+    expect not report.contains("more heat") and not report.contains("longer")
+  }
 }
