@@ -18,6 +18,9 @@
 4. If any interval that was compared works, the shortest such one is recommended.
 5. The water that the fruit loses is the water that the air gains, within tolerance.
 6. The fuel that's reported pays for all the heat that leaves in the air and the fruit.
+7. The advice is never to add heat or lengthen the interval when a row that settled is too hot.
+8. The advice is never to look between two intervals when the shorter is too hot and has no size too
+   dry.
 
 ## Other rules
 - The limits are inclusive, and are applied before rounding. So 25.04% is too wet for a limit of 25,
@@ -35,3 +38,6 @@
 - Running is steady once a whole tunnel's worth of carts leave alike, to 0.002 points of moisture and
   0.002 °C. If that hasn't happened after 200 tunnels' worth, the row says "never settled", shows the
   last cart, and isn't recommended.
+- When no interval is workable, the advice is cooler air if any row that settled has some size too hot
+  and none too dry, whether or not one is still too wet. That comes before any other advice. A row
+  that's too hot and has a size too dry doesn't call for it, since a shorter interval may work.

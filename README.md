@@ -71,6 +71,10 @@ the air.
 - Given the simulated figures, an interval is recommended only if the tunnel ran steadily and every
   size left within the moisture range without overheating. If any interval meets that, the shortest
   one is chosen. Working out those figures, and printing them, are only tested.
+- Given those figures, the advice is cooler air exactly when a row that settled has some size too hot
+  and none too dry. It's never more heat or longer intervals if a row that settled is too hot, and
+  never to look between two intervals if the shorter is too hot with no size too dry. Choosing among
+  the other advice, and putting any of it into words, are only tested.
 
 **Checked on every run:**
 - Between any two pushes, the water that the fruit loses matches what the air gains, to a millionth
@@ -84,4 +88,4 @@ the air.
   they agree to 0.1 points of moisture, 0.1 °C and 0.5% of fuel. Both make the assumptions above, and
   neither has been compared with a real tunnel.
 - That the burner's heat is all found in the vented air and the fruit.
-- Reading the plan, the report and its advice, and the exit codes.
+- Reading the plan, the report, and the exit codes.

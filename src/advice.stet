@@ -31,11 +31,15 @@ pub fn suggest(limits: Limits, trials: [Trial]) -> Advice? {
   steady = trials.filter(trial => trial.is_steady)
   if steady.is_empty() { return none }
 
+  // A row that's also too dry doesn't count, since a shorter interval may work.
+  if steady.any(trial => shows(limits, trial, :too_hot) and not shows(limits, trial, :too_dry)) {
+    return :cool_the_air
+  }
+
   is_wet = steady.map(trial => shows(limits, trial, :too_wet))
   is_dry = steady.map(trial => shows(limits, trial, :too_dry))
-  for at, trial in steady {
+  for at in 0..steady.size {
     if is_wet[at] and is_dry[at] { return :sort_the_sizes }
-    if not is_wet[at] and not is_dry[at] and shows(limits, trial, :too_hot) { return :cool_the_air }
   }
 
   for at in 1..steady.size {

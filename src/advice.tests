@@ -15,3 +15,11 @@ test "there's no advice where no minute is left to try, or nothing settled" {
   expect advice_for([wet(30), dry(31)]) is none
   expect advice_for([Trial { ..wet(30), is_steady: false }]) is none
 }
+
+test "a hot row calls for cooler air ahead of an earlier row's advice, unless it never settled" {
+  uneven = made_up_trial(30, [17.0, 26.0])
+  hot = made_up_trial(40, [20.0, 26.0], 70.0)
+  expect advice_for([uneven, hot]) == :cool_the_air
+  expect advice_for([uneven, Trial { ..hot, is_steady: false }]) == :sort_the_sizes
+  expect advice_for([wet(30), Trial { ..hot, is_steady: false }]) == :try_longer
+}
