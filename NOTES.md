@@ -1,15 +1,7 @@
 # Notes
 
 ## Open questions about the spec
-- **Do the first carts count?** A tunnel that's still filling has drier air, so its first carts leave
-  drier and warmer than later ones. An interval is judged on steady running alone.
-- **Which way does the air blow?** The operator chooses. By default it runs against the carts, so that
-  the hottest air meets the driest fruit, as is usual for finishing.
-- **Is "heat" a temperature or a power?** It's the temperature that the burner holds. The burner's
-  power can be given too, as a limit.
-- **Which interval, if several work?** The shortest, since it dries the most carts in a day.
-- **What has to be within the range?** The mean moisture of each size, as a share of its wet weight.
-  The core of a fruit is wetter than that, and its skin drier.
+None.
 
 ## Rules that must always hold
 1. Carts leave in the order that they went in.
@@ -23,6 +15,17 @@
    dry.
 
 ## Other rules
+The owner has settled these five:
+- An interval is judged on steady running alone. A tunnel that's still filling has drier air, so its
+  first carts leave drier and warmer than later ones.
+- The air runs against the carts by default, so that the hottest air meets the driest fruit. The
+  operator can choose the other way.
+- Heat is the temperature that the burner holds, with an optional limit on its power.
+- If several intervals work, the shortest wins, since it dries the most carts in a day.
+- The moisture range applies to the mean of each size, as a share of its wet weight. The core of a
+  fruit is wetter than that, and its skin drier.
+
+The rest:
 - The limits are inclusive, and are applied before rounding. So 25.04% is too wet for a limit of 25,
   though it prints as 25.0.
 - Both ends of the range of intervals are tried, even if the last step is short. Nothing between the
