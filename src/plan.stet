@@ -45,10 +45,17 @@ pub data Fruit {
 
 pub data FruitSize { name: Name, diameter_mm: Positive, share_percent: SomePercent }
 
-// The slack lets three equal shares be written as 33.3.
-pub type Sizes = List<FruitSize>
-  where (it.sum(size => size.share_percent) - 100.0).abs() < 0.11,
-    "must have shares that add up to 100"
+pub type Sizes = List<FruitSize> where fills_a_cart(it), "must have shares that add up to 100"
+
+// The slack of 0.1 lets three equal shares be written as 33.3. As floats those add up to a hair
+// under 99.9, so a billionth more is allowed for rounding.
+fn fills_a_cart(sizes: [FruitSize]) -> Bool {
+  spec total = sizes.sum(size => size.share_percent)
+  claim if 99.9 <= total <= 100.1 { result }
+  claim if result { 99.89999999 < total < 100.10000001 and not sizes.is_empty() }
+
+  (sizes.sum(size => size.share_percent) - 100.0).abs() <= 0.1 + 1e-9
+}
 
 pub data Drying {
   diffusivity_m2_per_s: Positive,

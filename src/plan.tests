@@ -37,6 +37,41 @@ test "numbers that contradict each other are refused" {
   expect complaint(`90.5`, `0.905`) == `"outside": must be below the boiling point at its pressure`
 }
 
+// Whether the example is read with these shares, which are in thousandths of a percent.
+fn accepts_shares(thousandths: [Int]) -> Bool {
+  sizes = thousandths.map(share => {
+    percent = "{share / 1000}.{(share % 1000).zero_pad(3)}"
+    `{ "name": "any", "diameter_mm": 27, "share_percent": ` + percent + " }"
+  })
+
+  (before, some(rest)) = example.cut('[') else panic("the example has a list of sizes")
+  (_, some(after)) = rest.cut(']') else panic("the example's list of sizes ends")
+  _ = parse(concat([before, "[{sizes.join(", ")}]", after])) catch e {
+    expect "{e}" == `"fruit.sizes": must have shares that add up to 100`
+    return false
+  }
+
+  true
+}
+
+test "the shares may miss 100 by 0.1, and no more" {
+  expect accepts_shares([33_300, 33_300, 33_300])
+  expect accepts_shares([25_000, each(49_900, 50_100), 25_000])
+  expect not accepts_shares([25_000, each(49_895, 49_899, 50_101, 50_105), 25_000])
+  expect not accepts_shares([])
+}
+
+type SmallShare = Int where 1 <= it <= 3000
+type SmallShares = List<SmallShare> where 1 <= it.size <= 30
+
+test "rounding doesn't move that edge, however the load is split" (shares: SmallShares) {
+  for total in [99_899, 99_900, 100_100, 100_101] {
+    // The rest is split in two, since one share above 100 is refused for a reason of its own.
+    thousandths = shares.map(share => Int(share)) + [5000, total - 5000 - shares.sum()]
+    expect accepts_shares(thousandths) == (99_900 <= total <= 100_100)
+  }
+}
+
 test "a misspelled name is refused, and doesn't fall back on a default" {
   expect complaint("pressure_kpa", "presure_kpa").contains("presure_kpa")
 }
