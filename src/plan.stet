@@ -98,10 +98,23 @@ pub data Intervals { from_minutes: Minutes, to_minutes: Minutes, step_minutes: M
 
 // The intervals to compare, shortest first. Both ends are included, even if the last step is short.
 pub fn Intervals.list(self) -> List<Minutes> {
+  claim @asks_for(result)
+
   var minutes = List<Minutes>()
   for each in @from_minutes..@to_minutes by @step_minutes { minutes.push(each) }
   minutes.push(@to_minutes)
   minutes
+}
+
+// Whether these are just the intervals that the operator asked for: both ends of the range, and
+// each whole step between them, once and in order.
+pub spec fn Intervals.asks_for(self, minutes: [Minutes]) -> Bool {
+  last = minutes.size - 1
+  last >= 0
+    and minutes[0] == @from_minutes
+    and minutes[last] == @to_minutes
+    and (every at in 0..last { 0 < minutes[at + 1] - minutes[at] <= @step_minutes })
+    and every at in 0..last { minutes[at] == @from_minutes + at * @step_minutes }
 }
 
 pub fn parse(source: [u8]) -> Plan { json.decode_strict<Plan>(source, accepts_non_finite: false) }
