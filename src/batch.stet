@@ -19,13 +19,15 @@ pub type Batch {
   pub readonly area_m2: F64,
   pub readonly celsius: F64,
   pub readonly peak_celsius: F64,
-  radius_m: F64,
+  pub readonly radius_m: F64,
   shells: Shells,
   last_loss: F64 = 0.0,  // the first guess for the next step
 }
 
 // Fruit goes in evenly moist, and as warm as the outside air.
 pub fn Batch.new(plan: Plan, size: FruitSize) -> Batch {
+  claim result.is_of(size)
+
   all_shares = plan.fruit.sizes.sum(each => each.share_percent)
   wet_kg = plan.tunnel.cart_load_kg * size.share_percent / all_shares
   water_share = plan.fruit.start_moisture_percent / 100.0
@@ -38,6 +40,10 @@ pub fn Batch.new(plan: Plan, size: FruitSize) -> Batch {
     radius_m,
     shells: Shells.uniform(water_share / (1.0 - water_share)),
   }
+}
+
+pub spec fn Batch.is_of(self, size: FruitSize) -> Bool {
+  identical(@radius_m, size.diameter_mm / 2000.0)
 }
 
 pub fn Batch.water_kg(self) -> F64 { @dry_kg * @shells.mean() }
@@ -60,6 +66,11 @@ fn water_activity(drying: Drying, moisture: F64) -> F64 {
 // Dries the fruit for one step in `air_kg` of air, and returns that air. It leaves as warm and as
 // humid as the skin. Humid air on cold fruit gives up water instead.
 pub fn Batch.dry(edit self, plan: Plan, air: Air, air_kg: F64, seconds: F64) -> Air {
+  claim identical(@radius_m, old @radius_m)
+
+  // Fruit that was once too hot can't hide it by cooling.
+  claim not (@peak_celsius < old @peak_celsius) and not (@peak_celsius < @celsius)
+
   // Amounts here are per kg of dry matter.
   air_ratio = air_kg / @dry_kg
   fruit_capacity = dry_matter_specific_heat + water_specific_heat * @shells.mean()

@@ -6,9 +6,15 @@ import ./plan { Plan }
 pub type Load { pub readonly batches: List<Batch> }  // in the order of the plan's sizes
 
 pub fn Load.new(plan: Plan) -> Load {
-  claim result.batches.size == plan.fruit.sizes.size
+  claim result.has_sizes_of(plan)
 
   Load { batches: plan.fruit.sizes.map(size => Batch.new(plan, size)) }
+}
+
+// It has a batch of each size in the plan, in the plan's order, and no other.
+pub spec fn Load.has_sizes_of(self, plan: Plan) -> Bool {
+  @batches.size == plan.fruit.sizes.size
+    and every at, batch in @batches { batch.is_of(plan.fruit.sizes[at]) }
 }
 
 pub fn Load.water_kg(self) -> F64 { @batches.sum(batch => batch.water_kg()) }
@@ -21,6 +27,8 @@ pub fn Load.weight_kg(self) -> F64 { @batches.sum(batch => batch.dry_kg) + @wate
 // the skins exponentially as it crosses them. That's the same as if part of it reached that state,
 // and the rest slipped by untouched. It's all mixed again before the next cart.
 pub fn Load.dry(edit self, plan: Plan, air: Air, air_kg: F64, seconds: F64) -> Air {
+  claim if (old self).has_sizes_of(plan) { @has_sizes_of(plan) }
+
   area_m2 = @batches.sum(batch => batch.area_m2)
   kj_per_degree = plan.drying.heat_transfer_w_per_m2_k / 1000.0 * area_m2 * seconds
   transfer_units = kj_per_degree / (air_kg * specific_heat(air.humidity))

@@ -60,7 +60,7 @@ test "the advice agrees with what the table says is too hot" (rows: List<Row>) {
       peak_celsius: peak.celsius,
     })
 
-    trials.push(Trial { ..made_up_trial(10 * (at + 1), []), is_steady: row.is_steady, sizes })
+    trials.push(Trial { ..made_up_trial(10 * (at + 1), [20.0]), is_steady: row.is_steady, sizes })
   }
 
   plan = example_plan()

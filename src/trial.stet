@@ -16,11 +16,14 @@ const vent_tolerance = 1e-5
 // One size of fruit, as it leaves.
 pub data Exit { moisture_percent: F64, peak_celsius: F64 }
 
+// With none, there would be no size at fault, and so the trial would pass for workable.
+pub type Exits = List<Exit> where not it.is_empty()
+
 // The last cart of a run, and the interval that ended as it left.
 pub data Trial {
   minutes: Minutes,
   is_steady: Bool,
-  sizes: List<Exit>,  // in the order of the plan's sizes
+  sizes: Exits,  // in the order of the plan's sizes
   dried_kg: F64,
   lost_kg: F64,  // of water, over the cart's whole stay
   vented_kg: F64,
@@ -41,6 +44,14 @@ pub Overflow is Shown {
 }
 
 fn measure(plan: Plan, minutes: Minutes, load: Load, cycle: Cycle) -> Trial {
+  proved require load.has_sizes_of(plan)
+  claim if succeeds {
+    result.sizes.size == plan.fruit.sizes.size and every at, batch in load.batches {
+      identical(result.sizes[at].moisture_percent, batch.moisture_percent())
+        and identical(result.sizes[at].peak_celsius, batch.peak_celsius)
+    }
+  }
+
   trial = Trial {
     minutes,
     is_steady: false,
@@ -72,6 +83,12 @@ fn Trial.vents_its_water(self, plan: Plan) -> Bool {
 }
 
 pub fn run(plan: Plan, minutes: Minutes, round_limit: Int = max_rounds) -> Trial {
+  claim if succeeds {
+    result.minutes == minutes and result.sizes.size == plan.fruit.sizes.size
+  }
+
+  claim before Tunnel.run(_, used, length) { identical(used, plan) and length == minutes }
+
   var tunnel = Tunnel.new(plan)
   for _ in 0..plan.tunnel.places - 1 {
     _ = tunnel.push(plan)
@@ -95,6 +112,9 @@ pub fn run(plan: Plan, minutes: Minutes, round_limit: Int = max_rounds) -> Trial
 }
 
 fn next_cart(edit tunnel: Tunnel, plan: Plan, minutes: Minutes) -> Trial {
+  proved require tunnel.follows(plan)
+  claim tunnel.follows(plan)
+
   cycle = tunnel.run(plan, minutes)
   cart = tunnel.push(plan) else panic("a full tunnel gives a cart at every push")
   measure(plan, minutes, cart.load, cycle)

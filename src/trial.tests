@@ -36,7 +36,7 @@ test "daily figures follow from one cart's" {
   trial = Trial {
     minutes: 90,
     is_steady: true,
-    sizes: [],
+    sizes: [Exit { moisture_percent: 20.0, peak_celsius: 60.0 }],
     dried_kg: 250.0,
     lost_kg: 50.0,
     vented_kg: 50.0,

@@ -32,13 +32,27 @@ pub Unbalanced is Shown {
   }
 }
 
+// It has as many places as the plan says, and every cart in it carries all of the plan's sizes.
+pub spec fn Tunnel.follows(self, plan: Plan) -> Bool {
+  @track.places == plan.tunnel.places
+    and every cart in @track.carts { cart.load.has_sizes_of(plan) }
+}
+
 pub fn Tunnel.new(plan: Plan) -> Tunnel {
+  claim result.follows(plan)
+
   exhaust = Stream { air: heater.outside_air(plan), kg_per_second: 0.0 }
   Tunnel { track: Track.new<Load>(plan.tunnel.places), exhaust }
 }
 
 // Pushes in a wet cart, and returns the one that leaves, if the tunnel was full.
-pub fn Tunnel.push(edit self, plan: Plan) -> Cart<Load>? { @track.push(Load.new(plan)) }
+pub fn Tunnel.push(edit self, plan: Plan) -> Cart<Load>? {
+  proved require @follows(plan)
+  claim @follows(plan)
+  claim if result is some(cart) { cart.load.has_sizes_of(plan) }
+
+  @track.push(Load.new(plan))
+}
 
 fn Tunnel.water_kg(self) -> F64 { @track.carts.sum(cart => cart.load.water_kg()) }
 
@@ -49,6 +63,8 @@ table air_inlet(direction: Direction) -> End {
 
 // Runs the fan and the burner until the next push is due.
 pub fn Tunnel.run(edit self, plan: Plan, minutes: Minutes) -> Cycle {
+  proved require @follows(plan)
+  claim @follows(plan)
   claim if succeeds {
     (result.fruit_lost_kg - result.air_gained_kg).abs() <= 1e-6 * plan.tunnel.cart_load_kg
   }
