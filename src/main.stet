@@ -1,5 +1,4 @@
 import cli
-import cores
 import io
 import system
 import ./plan
@@ -30,9 +29,7 @@ fn main() -> u8 {
     return stop(bad_input, "{e}")
   }
 
-  trials = cores.map(given.intervals.list(), minutes => trial.run(given, minutes)) catch e {
-    return stop(bad_input, "{e}")
-  }
+  trials = trial.run_all(given) catch e { return stop(bad_input, "{e}") }
 
   chosen = verdict.recommend(given.limits, trials)
   io.write_stdout(report.write(given, trials, chosen)) catch e {

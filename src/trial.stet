@@ -1,4 +1,5 @@
 // Tries one push interval: starts an empty tunnel, and pushes until each cart is like the last.
+import cores
 import ./heater
 import ./load { Load }
 import ./plan { Minutes, Plan }
@@ -80,6 +81,23 @@ fn Trial.repeats(self, earlier: Trial) -> Bool {
 // Carts can look alike while water still builds up behind them. This tells the two apart.
 fn Trial.vents_its_water(self, plan: Plan) -> Bool {
   (@lost_kg - @vented_kg).abs() <= vent_tolerance * plan.tunnel.cart_load_kg
+}
+
+// Tries each of the plan's intervals, on all cores.
+pub fn run_all(plan: Plan) -> List<Trial> {
+  claim if succeeds {
+    plan.intervals.asks_for(result.map(trial => trial.minutes))
+      and every trial in result { trial.sizes.size == plan.fruit.sizes.size }
+  }
+
+  // Each is the plan's own simulation, just as it came out.
+  claim if succeeds {
+    every trial in result {
+      run(plan, trial.minutes) returns own and identical(trial, own)
+    }
+  }
+
+  cores.map(plan.intervals.list(), minutes => run(plan, minutes))
 }
 
 pub fn run(plan: Plan, minutes: Minutes, round_limit: Int = max_rounds) -> Trial {

@@ -1,5 +1,5 @@
 import ./model
-import ./plan { Direction, FruitSize }
+import ./plan { Direction, FruitSize, Intervals }
 import ./samples { example_plan, short_plan }
 
 test "a longer interval leaves every size drier and warmer, for less output and more fuel a tonne" {
@@ -14,6 +14,14 @@ test "a longer interval leaves every size drier and warmer, for less output and 
 
   expect long.dried_kg_per_day() < short.dried_kg_per_day()
   expect long.fuel_per_tonne() > short.fuel_per_tonne()
+}
+
+test "each interval is tried, with every size, and side by side as it would be alone" {
+  var plan = short_plan()
+  plan.intervals = Intervals { from_minutes: 100, to_minutes: 150, step_minutes: 40 }
+  trials = run_all(plan)
+  expect trials == [run(plan, 100), run(plan, 140), run(plan, 150)]
+  expect trials.all(trial => trial.sizes.size == 3)
 }
 
 test "reusing air saves fuel, and leaves the fruit wetter" {
