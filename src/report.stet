@@ -2,7 +2,7 @@
 import unicode
 import ./advice
 import ./plan { Plan }
-import ./trial { Trial }
+import ./trial { Exit, Trial }
 import ./verdict { Fault }
 
 pub fn write(plan: Plan, trials: [Trial], chosen: Trial?) -> Text {
@@ -11,6 +11,13 @@ pub fn write(plan: Plan, trials: [Trial], chosen: Trial?) -> Text {
 }
 
 fn comparison(plan: Plan, trials: [Trial]) -> Text {
+  claim any unicode.format_table(cells, _) returned laid_out {
+    result == laid_out
+      and cells.size == 2 + trials.size
+      and (every at, size in plan.fruit.sizes { cells[0].get(2 + at) == size.name })
+      and every at, trial in trials { is_row_for(cells[2 + at], plan, trial) }
+  }
+
   unit = plan.heat.fuel_unit
   var titles: List<Text> = ["Push", "Stay"], units: List<Text> = ["min", "h"]
   for size in plan.fruit.sizes {
@@ -24,7 +31,17 @@ fn comparison(plan: Plan, trials: [Trial]) -> Text {
   unicode.format_table([titles, units] + rows, List.filled(units.size, unicode.Align.right))
 }
 
+// The row has the trial's interval, then each size's moisture, and ends with its verdict.
+spec fn is_row_for(row: [Text], plan: Plan, trial: Trial) -> Bool {
+  row.size == trial.sizes.size + 7
+    and row[0] == signed_decimal(trial.minutes)
+    and (every at, exit in trial.sizes { row[2 + at] == exit.moisture_percent.to_fixed(1) })
+    and row[row.size - 1] == true_verdict(plan, trial)
+}
+
 fn comparison_row(plan: Plan, trial: Trial) -> List<Text> {
+  claim is_row_for(result, plan, trial)
+
   stay_hours = F64(trial.minutes) * F64(plan.tunnel.places) / 60.0
   hottest = trial.sizes.max_by(exit => exit.peak_celsius) else panic("a plan has at least one size")
   var row: List<Text> = ["{trial.minutes}", stay_hours.to_fixed(1)]
@@ -41,20 +58,70 @@ fn comparison_row(plan: Plan, trial: Trial) -> List<Text> {
 
 // Such as "too wet: medium, large; too hot: small".
 fn verdict_words(plan: Plan, trial: Trial) -> Text {
+  claim result == true_verdict(plan, trial)
+
+  // The packer never reads "workable" beside fruit that isn't, whatever the sizes are called.
+  claim (result == "workable") == verdict.meets_limits(plan.limits, trial)
+
   if verdict.is_workable(plan.limits, trial) { return "workable" }
   if not trial.is_steady { return "never settled" }
 
   var parts = List<Text>()
-  for fault in Fault.all {
-    var names = List<Text>()
-    for at, exit in trial.sizes {
-      if verdict.has_fault(plan.limits, exit, fault) { names.push(plan.fruit.sizes[at].name) }
-    }
+  for at, fault in Fault.all {
+    invariant parts == complaints(plan, trial, Fault.all[..at])
 
+    names = sizes_at_fault(plan, trial, fault)
     if not names.is_empty() { parts.push("{fault.words}: {names.join(", ")}") }
   }
 
   parts.join("; ")
+}
+
+fn sizes_at_fault(plan: Plan, trial: Trial, fault: Fault) -> List<Text> {
+  claim result == names_outside(plan, trial.sizes, fault)
+
+  var names = List<Text>()
+  for at, exit in trial.sizes {
+    invariant names == names_outside(plan, trial.sizes[..at], fault)
+
+    if verdict.has_fault(plan.limits, exit, fault) { names.push(plan.fruit.sizes[at].name) }
+  }
+
+  names
+}
+
+// What a row's verdict has to say. None of this is worded from `has_fault` or `Fault.words`.
+spec fn true_verdict(plan: Plan, trial: Trial) -> [u8] {
+  if verdict.meets_limits(plan.limits, trial) { return "workable" }
+  if not trial.is_steady { return "never settled" }
+  complaints(plan, trial, [:too_wet, :too_dry, :too_hot]).join("; ")
+}
+
+spec fn complaints(plan: Plan, trial: Trial, faults: [Fault]) -> [[u8]] {
+  fault = faults.last() else return []
+  names = names_outside(plan, trial.sizes, fault)
+  label = match fault {
+    :too_wet => "too wet: "
+    :too_dry => "too dry: "
+    :too_hot => "too hot: "
+  }
+
+  earlier = complaints(plan, trial, faults[..faults.size - 1])
+  if names.is_empty() { earlier } else { earlier + [label + names.join(", ")] }
+}
+
+// The names of the sizes that are outside one of the limits, in the plan's order.
+spec fn names_outside(plan: Plan, exits: [Exit], fault: Fault) -> [[u8]] {
+  exit = exits.last() else return []
+  is_inside = match fault {
+    :too_wet => exit.moisture_percent <= plan.limits.max_moisture_percent
+    :too_dry => exit.moisture_percent >= plan.limits.min_moisture_percent
+    :too_hot => exit.peak_celsius <= plan.limits.max_fruit_celsius
+  }
+
+  earlier = names_outside(plan, exits[..exits.size - 1], fault)
+  name = plan.fruit.sizes.get(exits.size - 1)?.name.bytes else ""
+  if is_inside { earlier } else { earlier + [name] }
 }
 
 fn recommendation(plan: Plan, trial: Trial) -> Text {
