@@ -6,8 +6,36 @@ import ./trial { Exit, Trial }
 import ./verdict { Fault }
 
 pub fn write(plan: Plan, trials: [Trial], chosen: Trial?) -> Text {
+  claim if identical(chosen, verdict.recommend(plan.limits, trials)) {
+    is_truthful(result, plan, trials)
+  }
+
   ending = if chosen is some(best) { recommendation(plan, best) } else { next_steps(plan, trials) }
   "{comparison(plan, trials)}\n{ending}"
+}
+
+// The report is the table, a blank line, and then either the shortest interval that meets the
+// limits, or if there's none, a line that says so and any advice.
+pub spec fn is_truthful(report: [u8], plan: Plan, trials: [Trial]) -> Bool {
+  top = comparison(plan, trials).bytes + "\n"
+  report.starts_with(top) and is_true_ending(report[top.size..], plan, trials)
+}
+
+spec fn is_true_ending(ending: [u8], plan: Plan, trials: [Trial]) -> Bool {
+  if any trial in trials { verdict.meets_limits(plan.limits, trial) } {
+    any best in trials {
+      verdict.is_shortest_workable(plan.limits, trials, best) and recommends(ending, best)
+    }
+  } else if advice.suggest(plan.limits, trials) is some(found) {
+    ending == "No interval that was tried is workable.\n" + found.sentence().bytes + "\n"
+  } else {
+    ending == "No interval that was tried is workable.\n"
+  }
+}
+
+spec fn recommends(ending: [u8], trial: Trial) -> Bool {
+  noun = if trial.minutes == 1 { " minute.\n" } else { " minutes.\n" }
+  ending.starts_with("Recommended: push a cart every " + decimal_with_commas(trial.minutes) + noun)
 }
 
 fn comparison(plan: Plan, trials: [Trial]) -> Text {
@@ -125,6 +153,8 @@ spec fn names_outside(plan: Plan, exits: [Exit], fault: Fault) -> [[u8]] {
 }
 
 fn recommendation(plan: Plan, trial: Trial) -> Text {
+  claim recommends(result, trial)
+
   """
     Recommended: push a cart every {trial.minutes.with_noun("minute", "minutes")}.
     That gives {trial.dried_kg_per_day().to_fixed(0)} kg of dried fruit a day, for {trial.fuel_per_day().to_fixed(1)} {plan.heat.fuel_unit} of fuel.

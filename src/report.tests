@@ -51,8 +51,7 @@ table Peak | celsius: F64 {
 
 data Row { is_steady: Bool, sizes: [(Moisture, Peak); 3] }
 
-// The claims on advice.suggest end at its answer. This reads the report, as the packer would.
-test "the advice agrees with what the table says is too hot" (rows: List<Row>) {
+fn trials_for(rows: [Row]) -> List<Trial> {
   var trials = List<Trial>()
   for at, row in rows {
     sizes = row.sizes.map(((moisture, peak)) => Exit {
@@ -63,6 +62,50 @@ test "the advice agrees with what the table says is too hot" (rows: List<Row>) {
     trials.push(Trial { ..made_up_trial(10 * (at + 1), [20.0]), is_steady: row.is_steady, sizes })
   }
 
+  trials
+}
+
+fn figure(line: Str, column: Int) -> F64 {
+  line.words().get(column)?.to_float() else panic("the table has a number there")
+}
+
+// The claims end at the table's cells. This reads the lines that they're laid out in.
+test "the recommendation is the first row whose printed figures meet the limits" (
+  rows: List<Row>,
+  made_workable: Set<u8>,
+) {
+  // Few generated rows are workable, so some are made so.
+  var trials = trials_for(rows)
+  for at, edit trial in trials {
+    if made_workable.has(u8.wrap(at)) {
+      trial = made_up_trial(trial.minutes, [18.0, 21.0, 25.0], 68.0)
+    }
+  }
+
+  plan = example_plan()
+  report = write(plan, trials, verdict.recommend(plan.limits, trials))
+  lines = report.lines()
+  var first_fit: Int? = none
+  for at, trial in trials {
+    line = lines[2 + at]
+    fits = trial.is_steady
+      and [2, 3, 4].all(column => 18.0 <= figure(line, column) <= 25.0)
+      and figure(line, 5) <= 68.0
+    expect figure(line, 0) == F64(trial.minutes)
+    expect line.ends_with("  workable") == fits
+    if fits and first_fit is none { first_fit = trial.minutes }
+  }
+
+  expect lines[3 + trials.size]
+    == if first_fit is some(minutes) {
+      "Recommended: push a cart every {minutes} minutes."
+    } else {
+      "No interval that was tried is workable."
+    }
+}
+
+test "the advice agrees with what the table says is too hot" (rows: List<Row>) {
+  trials = trials_for(rows)
   plan = example_plan()
   unworkable = trials.filter(trial => not verdict.is_workable(plan.limits, trial))
   report = write(plan, unworkable, none)

@@ -32,6 +32,12 @@ pub spec fn meets_limits(limits: Limits, trial: Trial) -> Bool {
   }
 }
 
+pub spec fn is_shortest_workable(limits: Limits, trials: [Trial], best: Trial) -> Bool {
+  meets_limits(limits, best) and every trial in trials {
+    if meets_limits(limits, trial) { best.minutes <= trial.minutes }
+  }
+}
+
 // The shortest workable interval, which dries the most carts in a day.
 pub fn recommend(limits: Limits, trials: [Trial]) -> Trial? {
   claim (result is not none) == any trial in trials { meets_limits(limits, trial) }
