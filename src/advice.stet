@@ -28,6 +28,30 @@ pub fn suggest(limits: Limits, trials: [Trial]) -> Advice? {
     }
   }
 
+  // The two ends are intervals that were tried: one too wet, and a longer one too dry.
+  claim if result is some(:try_between(shorter, longer)) {
+    longer - shorter > 1
+      and (any trial in trials { trial.minutes == shorter and ends_wet(limits, trial) })
+      and any trial in trials { trial.minutes == longer and ends_dry(limits, trial) }
+  }
+
+  // Nor is any other advice given without its reason.
+  claim if result == :sort_the_sizes {
+    any trial in trials { ends_wet(limits, trial) and ends_dry(limits, trial) }
+  }
+
+  claim if result == :try_longer {
+    every trial in trials {
+      if trial.is_steady { ends_wet(limits, trial) and not ends_dry(limits, trial) }
+    }
+  }
+
+  claim if result == :try_shorter {
+    every trial in trials {
+      if trial.is_steady { ends_dry(limits, trial) and not ends_wet(limits, trial) }
+    }
+  }
+
   steady = trials.filter(trial => trial.is_steady)
   if steady.is_empty() { return none }
 
@@ -62,6 +86,16 @@ spec fn stays_cool(limits: Limits, trial: Trial) -> Bool {
   every exit in trial.sizes { exit.peak_celsius <= limits.max_fruit_celsius }
 }
 
+spec fn ends_wet(limits: Limits, trial: Trial) -> Bool {
+  trial.is_steady
+    and not every exit in trial.sizes { exit.moisture_percent <= limits.max_moisture_percent }
+}
+
+spec fn ends_dry(limits: Limits, trial: Trial) -> Bool {
+  trial.is_steady
+    and not every exit in trial.sizes { exit.moisture_percent >= limits.min_moisture_percent }
+}
+
 // It settled, with some size too hot and none too dry.
 spec fn calls_for_cooler_air(limits: Limits, trial: Trial) -> Bool {
   trial.is_steady
@@ -82,6 +116,14 @@ fn shows(limits: Limits, trial: Trial, fault: Fault) -> Bool {
 }
 
 pub fn Advice.sentence(self) -> Text {
+  claim (self == :cool_the_air) == result.ends_with("Try cooler air.")
+  claim adds_heat_or_time(self) == (result.contains("more heat") or result.contains("longer"))
+  claim if self is :try_between(shorter, longer) {
+    result.ends_with(
+      "between " + signed_decimal(shorter) + " and " + signed_decimal(longer) + " minutes."
+    )
+  }
+
   match self {
     :cool_the_air => "The fruit overheats by the time it's dry. Try cooler air."
     :try_between(shorter, longer) => "Try smaller steps between {shorter} and {longer} minutes."
