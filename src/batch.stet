@@ -50,6 +50,11 @@ pub fn Batch.water_kg(self) -> F64 { @dry_kg * @shells.mean() }
 
 pub fn Batch.moisture_percent(self) -> F64 { 100.0 * @water_kg() / (@dry_kg + @water_kg()) }
 
+// Counted from 0 °C, as the air's is.
+pub fn Batch.stored_kj(self) -> F64 {
+  (dry_matter_specific_heat * @dry_kg + water_specific_heat * @water_kg()) * @celsius
+}
+
 // Arrhenius's law, in m²/s.
 fn diffusivity(drying: Drying, celsius: F64) -> F64 {
   colder = 1.0 / (celsius + zero_celsius_in_kelvin)

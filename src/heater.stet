@@ -9,6 +9,7 @@ pub data Supply {
   stream: Stream,
   heat_kw: F64,
   vented_kg_per_second: F64,  // of water, beyond what the outside air brings in
+  vented_kw: F64,             // of heat, likewise
 }
 
 pub fn outside_air(plan: Plan) -> Air {
@@ -41,6 +42,7 @@ pub fn supply(plan: Plan, exhaust: Stream) -> Supply {
     stream: Stream { air: heated, kg_per_second },
     heat_kw,
     vented_kg_per_second: vented_air_kg * exhaust.air.humidity - fresh_kg * outside.humidity,
+    vented_kw: vented_air_kg * exhaust.air.enthalpy() - fresh_kg * outside.enthalpy(),
   }
 }
 

@@ -21,6 +21,8 @@ pub fn Load.water_kg(self) -> F64 { @batches.sum(batch => batch.water_kg()) }
 
 pub fn Load.weight_kg(self) -> F64 { @batches.sum(batch => batch.dry_kg) + @water_kg() }
 
+pub fn Load.stored_kj(self) -> F64 { @batches.sum(batch => batch.stored_kj()) }
+
 // Blows `air_kg` of air through the cart in one step, and returns it as the next cart will get it.
 //
 // Each size lies on its own trays, and gets air in proportion to its area. Air nears the state of

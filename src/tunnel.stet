@@ -1,4 +1,5 @@
 // The running tunnel: carts on the track, and air that goes round through them and the heater.
+import ./air { latent_heat }
 import ./heater { Stream }
 import ./load { Load }
 import ./plan { Direction, Minutes, Plan }
@@ -10,6 +11,9 @@ const steps_per_stay = 2000
 // The fruit's loss and the air's gain may differ by this share of one cart's load.
 const water_tolerance = 1e-6
 
+// The burner's heat and the heat that's found may differ by this share of `heat_scale_kj`.
+const heat_tolerance = 1e-6
+
 pub type Tunnel {
   track: Track<Load>,
   exhaust: Stream,  // from the last step. Part of it is reused in the next.
@@ -20,7 +24,9 @@ pub data Cycle {
   fruit_lost_kg: F64,
   air_gained_kg: F64,
   vented_kg: F64,  // of water, beyond what the outside air brought in
-  heat_kj: F64,
+  heat_kj: F64,    // from the burner
+  vented_kj: F64,  // beyond what the outside air brought in
+  kept_kj: F64,    // what the fruit and the air in the duct gained
 }
 
 // Only numbers too extreme for floats are known to cause this.
@@ -36,6 +42,20 @@ pub Unbalanced is Shown {
 pub spec fn Tunnel.follows(self, plan: Plan) -> Bool {
   @track.places == plan.tunnel.places
     and every cart in @track.carts { cart.load.has_sizes_of(plan) }
+}
+
+pub data HeatUnbalanced { heat_kj: F64, found_kj: F64 }
+
+pub HeatUnbalanced is Shown {
+  fn text(self) -> LogLine {
+    "the heat doesn't balance: the burner gave {@heat_kj} kJ, and the air and the fruit took {@found_kj} kJ. Look for an extreme number in the plan"
+  }
+}
+
+// What an error in the heat is measured against: the burner's own, and enough to evaporate a cart's
+// load. The second part keeps it above zero when the burner is off.
+pub fn heat_scale_kj(plan: Plan, heat_kj: F64) -> F64 {
+  heat_kj + latent_heat * plan.tunnel.cart_load_kg
 }
 
 pub fn Tunnel.new(plan: Plan) -> Tunnel {
@@ -56,6 +76,12 @@ pub fn Tunnel.push(edit self, plan: Plan) -> Cart<Load>? {
 
 fn Tunnel.water_kg(self) -> F64 { @track.carts.sum(cart => cart.load.water_kg()) }
 
+// The heat in the fruit, and in the last step's exhaust, which is still in the duct.
+fn Tunnel.stored_kj(self, step_seconds: F64) -> F64 {
+  @track.carts.sum(cart => cart.load.stored_kj())
+    + @exhaust.kg_per_second * step_seconds * @exhaust.air.enthalpy()
+}
+
 table air_inlet(direction: Direction) -> End {
   :against_carts => :exit
   :with_carts    => :entrance
@@ -66,14 +92,21 @@ pub fn Tunnel.run(edit self, plan: Plan, minutes: Minutes) -> Cycle {
   proved require @follows(plan)
   claim @follows(plan)
   claim if succeeds {
-    (result.fruit_lost_kg - result.air_gained_kg).abs() <= 1e-6 * plan.tunnel.cart_load_kg
+    identical(result.fruit_lost_kg, (old self).water_kg() - @water_kg())
+      and (result.fruit_lost_kg - result.air_gained_kg).abs() <= 1e-6 * plan.tunnel.cart_load_kg
+  }
+
+  claim if succeeds {
+    (result.heat_kj - (result.vented_kj + result.kept_kj)).abs()
+      <= 1e-6 * (result.heat_kj + 2501.0 * plan.tunnel.cart_load_kg)
   }
 
   steps = steps_per_stay.ceil_div(plan.tunnel.places)
   seconds = F64(minutes) * 60.0 / F64(steps)
 
   water_before_kg = @water_kg()
-  var air_gained_kg = 0.0, vented_kg = 0.0, heat_kj = 0.0
+  stored_before_kj = @stored_kj(seconds)
+  var air_gained_kg = 0.0, vented_kg = 0.0, heat_kj = 0.0, vented_kj = 0.0
   for _ in 0..steps {
     supply = heater.supply(plan, @exhaust)
     air_kg = supply.stream.kg_per_second * seconds
@@ -86,6 +119,7 @@ pub fn Tunnel.run(edit self, plan: Plan, minutes: Minutes) -> Cycle {
     air_gained_kg += air_kg * (air.humidity - supply.stream.air.humidity)
     vented_kg += supply.vented_kg_per_second * seconds
     heat_kj += supply.heat_kw * seconds
+    vented_kj += supply.vented_kw * seconds
   }
 
   // The two sides are measured apart: one from the shells, and one from the air at the two ends.
@@ -93,5 +127,10 @@ pub fn Tunnel.run(edit self, plan: Plan, minutes: Minutes) -> Cycle {
   is_balanced = (fruit_lost_kg - air_gained_kg).abs() <= water_tolerance * plan.tunnel.cart_load_kg
   if not is_balanced { fail Unbalanced { fruit_lost_kg, air_gained_kg } }
 
-  Cycle { fruit_lost_kg, air_gained_kg, vented_kg, heat_kj }
+  kept_kj = @stored_kj(seconds) - stored_before_kj
+  found_kj = vented_kj + kept_kj
+  is_heat_found = (heat_kj - found_kj).abs() <= heat_tolerance * heat_scale_kj(plan, heat_kj)
+  if not is_heat_found { fail HeatUnbalanced { heat_kj, found_kj } }
+
+  Cycle { fruit_lost_kg, air_gained_kg, vented_kg, heat_kj, vented_kj, kept_kj }
 }

@@ -51,10 +51,12 @@ test "the burner's heat is all found in the vented air and the fruit" {
   for _ in 0..3 { _ = tunnel.push(plan) }
 
   start_kj = tunnel.heat_kj()
-  var burned_kj = 0.0, vented_kj = 0.0
+  var burned_kj = 0.0, vented_kj = 0.0, reported_kj = 0.0
   for _ in 0..200 {
     exhaust = tunnel.exhaust
-    burned_kj += tunnel.run(plan, 1).heat_kj
+    cycle = tunnel.run(plan, 1)
+    burned_kj += cycle.heat_kj
+    reported_kj += cycle.vented_kj
     wanted_kg = 5.0 * plan.air.reused_percent / 100.0 / exhaust.air.volume(90.5)
     reused_kg = min(wanted_kg, exhaust.kg_per_second)
     vented_kj += 60.0 * (exhaust.kg_per_second - reused_kg) * exhaust.air.enthalpy()
@@ -63,5 +65,42 @@ test "the burner's heat is all found in the vented air and the fruit" {
 
   in_duct_kj = 60.0 * tunnel.exhaust.kg_per_second * tunnel.exhaust.air.enthalpy()
   expect burned_kj > 500_000.0
+  expect reported_kj.is_near(vented_kj, 0.001)
   expect burned_kj.is_near(vented_kj + in_duct_kj + tunnel.heat_kj() - start_kj, 0.001)
+}
+
+fn Load.heat_kj(self) -> F64 {
+  @batches.sum(batch => (1.5 * batch.dry_kg + 4.186 * batch.water_kg()) * batch.celsius)
+}
+
+test "over many steps and pushes, the burner pays for the vented air and the carts that left" {
+  var plan = example_plan()
+  plan.tunnel.places = each(1, 3)
+  plan.tunnel.air_direction = each(:against_carts, :with_carts)
+  plan.air.reused_percent = each(0.0, 90.0)
+  plan.heat.max_output_kw = each(0.0, 20.0, 1000.0)
+  var tunnel = Tunnel.new(plan), burned_kj = 0.0, left_kj = 0.0
+  for _ in 0..6 {
+    left_kj += tunnel.push(plan)?.load.heat_kj() else 0.0
+    cycle = tunnel.run(plan, 90)
+    burned_kj += cycle.heat_kj
+    left_kj += cycle.vented_kj
+  }
+
+  // Each cart goes in at 28 °C, with 165 kg of dry matter and 135 kg of water.
+  came_in_kj = 6.0 * (1.5 * 165.0 + 4.186 * 135.0) * 28.0
+  step_seconds = 5400.0 / F64(steps_per_stay.ceil_div(plan.tunnel.places))
+  in_duct_kj = step_seconds * tunnel.exhaust.kg_per_second * tunnel.exhaust.air.enthalpy()
+  expect (burned_kj + came_in_kj).is_near(left_kj + tunnel.heat_kj() + in_duct_kj, 0.001)
+}
+
+test "heat that floats can't balance gives no answer, even if there's no water to give it away" {
+  var plan = example_plan()
+  plan.fruit.start_moisture_percent = 0.0
+  plan.outside.relative_humidity_percent = 0.0
+  plan.heat.max_output_kw = 1.0
+  plan.air.flow_m3_per_hour = 1e20
+  var tunnel = Tunnel.new(plan)
+  _ = tunnel.push(plan)
+  expect tunnel.run(plan, 60) fails HeatUnbalanced { .. }
 }
