@@ -3,7 +3,7 @@ import cores
 import ./heater
 import ./load { Load }
 import ./plan { Minutes, Plan }
-import ./tunnel { Cycle, Tunnel }
+import ./tunnel { Cycle, Tunnel, heat_scale_kj }
 
 // A round is as many pushes as there are places. Most tunnels settle in under ten.
 pub const max_rounds = 200
@@ -13,6 +13,9 @@ const exit_tolerance = 0.002
 
 // The water that a cart lost then also leaves by the vent, to within this share of the load.
 const vent_tolerance = 1e-5
+
+// And the fuel pays for the heat that leaves, to within this share of `heat_scale_kj`.
+const fuel_tolerance = 1e-4
 
 // One size of fruit, as it leaves.
 pub data Exit { moisture_percent: F64, peak_celsius: F64 }
@@ -29,6 +32,7 @@ pub data Trial {
   lost_kg: F64,  // of water, over the cart's whole stay
   vented_kg: F64,
   fuel: F64,
+  carried_off_kj: F64,  // by the vented air and the cart, beyond what they came in with
 }
 
 pub fn Trial.carts_per_day(self) -> F64 { 24.0 * 60.0 / F64(@minutes) }
@@ -64,6 +68,7 @@ fn measure(plan: Plan, minutes: Minutes, load: Load, cycle: Cycle) -> Trial {
     lost_kg: plan.tunnel.cart_load_kg - load.weight_kg(),
     vented_kg: cycle.vented_kg,
     fuel: heater.fuel_for(plan.heat, cycle.heat_kj),
+    carried_off_kj: cycle.vented_kj + load.stored_kj() - Load.new(plan).stored_kj(),
   }
 
   totals = [trial.dried_kg_per_day(), trial.fuel_per_day(), trial.fuel_per_tonne()]
@@ -81,6 +86,20 @@ fn Trial.repeats(self, earlier: Trial) -> Bool {
 // Carts can look alike while water still builds up behind them. This tells the two apart.
 fn Trial.vents_its_water(self, plan: Plan) -> Bool {
   (@lost_kg - @vented_kg).abs() <= vent_tolerance * plan.tunnel.cart_load_kg
+}
+
+// This starts from the fuel that's reported, so it checks the sum that gave that too.
+fn Trial.pays_for_its_heat(self, plan: Plan) -> Bool {
+  paid_kj = @fuel * plan.heat.kwh_per_fuel_unit * plan.heat.efficiency_percent / 100.0 * 3600.0
+  (paid_kj - @carried_off_kj).abs() <= fuel_tolerance * heat_scale_kj(plan, paid_kj)
+}
+
+// Rules 5 and 6 of NOTES.md, for the figures that are reported.
+spec fn Trial.is_balanced(self, plan: Plan) -> Bool {
+  load_kg = plan.tunnel.cart_load_kg
+  paid_kj = @fuel * plan.heat.kwh_per_fuel_unit * plan.heat.efficiency_percent / 100.0 * 3600.0
+  (@lost_kg - @vented_kg).abs() <= 1e-5 * load_kg
+    and (paid_kj - @carried_off_kj).abs() <= 1e-4 * (paid_kj + 2501.0 * load_kg)
 }
 
 // Tries each of the plan's intervals, on all cores.
@@ -105,6 +124,7 @@ pub fn run(plan: Plan, minutes: Minutes, round_limit: Int = max_rounds) -> Trial
     result.minutes == minutes and result.sizes.size == plan.fruit.sizes.size
   }
 
+  claim if succeeds and result.is_steady { result.is_balanced(plan) }
   claim before Tunnel.run(_, used, length) { identical(used, plan) and length == minutes }
 
   var tunnel = Tunnel.new(plan)
@@ -123,7 +143,9 @@ pub fn run(plan: Plan, minutes: Minutes, round_limit: Int = max_rounds) -> Trial
       is_steady = is_steady and latest.repeats(earlier)
     }
 
-    if is_steady and latest.vents_its_water(plan) { return Trial { ..latest, is_steady } }
+    if is_steady and latest.vents_its_water(plan) and latest.pays_for_its_heat(plan) {
+      return Trial { ..latest, is_steady }
+    }
   }
 
   latest

@@ -40,6 +40,13 @@ test "a tunnel that's still changing isn't called steady" {
   expect not run(plan, 330, round_limit: 3).is_steady
 }
 
+test "a run isn't steady if its fuel is a thousandth too little or too much" {
+  plan = short_plan()
+  trial = run(plan, 130)
+  expect trial.pays_for_its_heat(plan)
+  expect not Trial { ..trial, fuel: trial.fuel * each(0.999, 1.001) }.pays_for_its_heat(plan)
+}
+
 test "daily figures follow from one cart's" {
   trial = Trial {
     minutes: 90,
@@ -49,6 +56,7 @@ test "daily figures follow from one cart's" {
     lost_kg: 50.0,
     vented_kg: 50.0,
     fuel: 10.0,
+    carried_off_kj: 293_760.0,
   }
 
   expect trial.dried_kg_per_day() == 4000.0
@@ -66,7 +74,7 @@ fn Level.of(self, low: F64, usual: F64, high: F64) -> F64 {
   }
 }
 
-test "in any weather and at any setting, a cart's water leaves by the vent" (
+test "in any weather and at any setting, a cart's water is vented and its heat paid for" (
   start: Level,
   flow: Level,
   reuse: Level,
@@ -98,6 +106,7 @@ test "in any weather and at any setting, a cart's water leaves by the vent" (
   expect trial.is_steady
   expect trial.lost_kg.is_near(trial.vented_kg, 0.003)
   expect trial.fuel >= 0.0
+  expect (trial.fuel * 9.6 * 0.85 * 3600.0).is_near(trial.carried_off_kj, 75.0)
   expect trial.sizes.all(
     exit => -1e-9 <= exit.moisture_percent < 100.0 and exit.peak_celsius >= 28.0
   )
