@@ -57,6 +57,17 @@ fn measure(plan: Plan, minutes: Minutes, load: Load, cycle: Cycle) -> Trial {
     }
   }
 
+  // The two sides of each balance have their own sources, or comparing them would show nothing.
+  claim if succeeds {
+    identical(result.lost_kg, plan.tunnel.cart_load_kg - load.weight_kg())
+      and identical(result.vented_kg, cycle.vented_kg)
+      and identical(result.fuel, heater.fuel_for(plan.heat, cycle.heat_kj))
+      and identical(
+        result.carried_off_kj,
+        cycle.vented_kj + load.stored_kj() - Load.new(plan).stored_kj(),
+      )
+  }
+
   trial = Trial {
     minutes,
     is_steady: false,
@@ -77,9 +88,19 @@ fn measure(plan: Plan, minutes: Minutes, load: Load, cycle: Cycle) -> Trial {
 }
 
 fn Trial.repeats(self, earlier: Trial) -> Bool {
+  claim result == @is_like(earlier)
+
   every at, exit in @sizes {
     exit.moisture_percent.is_near(earlier.sizes[at].moisture_percent, exit_tolerance)
       and exit.peak_celsius.is_near(earlier.sizes[at].peak_celsius, exit_tolerance)
+  }
+}
+
+spec fn Trial.is_like(self, earlier: Trial) -> Bool {
+  every at, exit in @sizes {
+    at < earlier.sizes.size
+      and exit.moisture_percent.is_near(earlier.sizes[at].moisture_percent, 0.002)
+      and exit.peak_celsius.is_near(earlier.sizes[at].peak_celsius, 0.002)
   }
 }
 
@@ -125,6 +146,10 @@ pub fn run(plan: Plan, minutes: Minutes, round_limit: Int = max_rounds) -> Trial
   }
 
   claim if succeeds and result.is_steady { result.is_balanced(plan) }
+  claim if succeeds and result.is_steady {
+    last next_round returned round and identical(result, round)
+  }
+
   claim before Tunnel.run(_, used, length) { identical(used, plan) and length == minutes }
 
   var tunnel = Tunnel.new(plan)
@@ -136,19 +161,37 @@ pub fn run(plan: Plan, minutes: Minutes, round_limit: Int = max_rounds) -> Trial
   _ = tunnel.push(plan)
   var latest = next_cart(edit tunnel, plan, minutes)
   for _ in 0..round_limit {
-    earlier = copy latest
-    var is_steady = true
-    for _ in 0..plan.tunnel.places {
-      latest = next_cart(edit tunnel, plan, minutes)
-      is_steady = is_steady and latest.repeats(earlier)
-    }
-
-    if is_steady and latest.vents_its_water(plan) and latest.pays_for_its_heat(plan) {
-      return Trial { ..latest, is_steady }
-    }
+    latest = next_round(edit tunnel, plan, minutes, latest)
+    if latest.is_steady { break }
   }
 
   latest
+}
+
+// Pushes a whole tunnel's worth of carts, and returns the last. `earlier` left just before them.
+fn next_round(edit tunnel: Tunnel, plan: Plan, minutes: Minutes, earlier: Trial) -> Trial {
+  proved require tunnel.follows(plan)
+  claim tunnel.follows(plan)
+  claim if succeeds {
+    result.minutes == minutes and result.sizes.size == plan.fruit.sizes.size
+  }
+
+  claim if succeeds { next_cart.calls.size == plan.tunnel.places }
+  claim if succeeds {
+    result.is_steady
+      == (result.is_balanced(plan) and every next_cart returned cart { cart.is_like(earlier) })
+  }
+
+  var latest = copy earlier, is_alike = true
+  for _ in 0..plan.tunnel.places {
+    invariant is_alike == every next_cart returned cart { cart.is_like(earlier) }
+
+    latest = next_cart(edit tunnel, plan, minutes)
+    is_alike = is_alike and latest.repeats(earlier)
+  }
+
+  is_steady = is_alike and latest.vents_its_water(plan) and latest.pays_for_its_heat(plan)
+  Trial { ..latest, is_steady }
 }
 
 fn next_cart(edit tunnel: Tunnel, plan: Plan, minutes: Minutes) -> Trial {

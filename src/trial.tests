@@ -40,6 +40,24 @@ test "a tunnel that's still changing isn't called steady" {
   expect not run(plan, 330, round_limit: 3).is_steady
 }
 
+test "a slow tunnel is given time to settle, and then its figures hold for later carts" {
+  set_time_limit(120s)
+  var plan = short_plan()
+  plan.fruit.sizes = [FruitSize { name: "one", diameter_mm: 27.0, share_percent: 100.0 }]
+  plan.tunnel.places = 10
+  plan.air.flow_m3_per_hour = 2000.0
+  expect not run(plan, 330, round_limit: 20).is_steady
+  settled = run(plan, 330)
+  expect settled.is_steady
+
+  var tunnel = Tunnel.new(plan)
+  for _ in 0..10 { _ = tunnel.push(plan) }
+  for _ in 0..1000 { _ = next_cart(edit tunnel, plan, 330) }
+  later = next_cart(edit tunnel, plan, 330)
+  expect settled.sizes[0].moisture_percent.is_near(later.sizes[0].moisture_percent, 0.01)
+  expect settled.sizes[0].peak_celsius.is_near(later.sizes[0].peak_celsius, 0.01)
+}
+
 test "a run isn't steady if its fuel is a thousandth too little or too much" {
   plan = short_plan()
   trial = run(plan, 130)
