@@ -8,6 +8,12 @@ test "the example is read, with its defaults" {
   expect plan.heat.max_output_kw is none
 }
 
+test "the air runs against the carts, unless the plan says otherwise" {
+  unsaid = parse(example_with(`, "air_direction": "against_carts"`, ""))
+  expect unsaid.tunnel.air_direction == :against_carts
+  expect parse(example_with("against_carts", "with_carts")).tunnel.air_direction == :with_carts
+}
+
 fn complaint(part: Str, replacement: Str) -> Text {
   _ = parse(example_with(part, replacement)) catch e { return "{e}" }
   "accepted"

@@ -24,6 +24,23 @@ test "each row names the sizes that are at fault" {
     """
 }
 
+test "each figure is in its own place, in the plan's unit of fuel" {
+  var plan = example_plan()
+  plan.tunnel.places = 90
+  plan.heat.fuel_unit = "kg"
+  trial = Trial { ..made_up_trial(1, [19.0, 20.0, 21.0]), lost_kg: 99.99, vented_kg: 100.01 }
+  expect write(plan, [trial], trial) == """
+    Push  Stay    small   medium    large  Peak  Output     Fuel  Fuel  Verdict
+     min     h  % water  % water  % water    °C  kg/day   kg/day  kg/t
+       1   1.5     19.0     20.0     21.0  60.0  288000  14400.0  50.0  workable
+
+    Recommended: push a cart every 1 minute.
+    That gives 288000 kg of dried fruit a day, for 14400.0 kg of fuel.
+    Each cart loses 99.99 kg of water, and the air carries off 100.01 kg.
+
+    """
+}
+
 test "the peak is that of the hottest size" {
   var trial = made_up_trial(60, [20.0, 20.0, 20.0])
   trial.sizes[each(0..3)].peak_celsius = 66.6

@@ -21,3 +21,18 @@ fn visiting_order(start: End) -> Text {
 
 expect visiting_order(:exit) == "bcd"
 expect visiting_order(:entrance) == "dcb"
+
+test "however long the track, a pass reaches each load once, and leaves it on its own cart" {
+  places = each(1, 2, 1000)
+  start = each(End.all)
+  var track = Track.new<(Int, Int)>(places), visits = 0
+  for number in 0..places + 5 { _ = track.push((number, 0)) }
+  track.edit_loads(start, (edit load) => {
+    visits += 1
+    load.1 += visits
+  })
+
+  for at, cart in track.carts {
+    expect cart.load == (cart.number, if start == :exit { at + 1 } else { places - at })
+  }
+}

@@ -156,8 +156,46 @@ test "agrees with the plain model" {
     }
   }
 
-  trial = run(plan, 130)
-  expected = model.run(plan, 130, pushes: 15)
+  expect_as_in_model(plan, 130)
+}
+
+// A constant of the example's that was written into the code would pass the tests above.
+const other_plan = `
+  {
+    "tunnel": { "places": 2, "cart_load_kg": 180 },
+    "fruit": {
+      "start_moisture_percent": 60,
+      "density_kg_per_m3": 1050,
+      "sizes": [
+        { "name": "large", "diameter_mm": 34, "share_percent": 30 },
+        { "name": "small", "diameter_mm": 22, "share_percent": 70 }
+      ]
+    },
+    "drying": {
+      "diffusivity_m2_per_s": 5e-10, "measured_at_celsius": 45, "activation_kj_per_mol": 22,
+      "heat_transfer_w_per_m2_k": 18, "oswin_a": 0.24, "oswin_b": 0.5
+    },
+    "air": { "flow_m3_per_hour": 3500, "reused_percent": 55 },
+    "outside": { "celsius": 12, "relative_humidity_percent": 70, "pressure_kpa": 99 },
+    "heat": {
+      "air_celsius": 72, "efficiency_percent": 60, "fuel_unit": "kg", "kwh_per_fuel_unit": 12.8
+    },
+    "limits": { "min_moisture_percent": 15, "max_moisture_percent": 30, "max_fruit_celsius": 75 },
+    "intervals": { "from_minutes": 170, "to_minutes": 170, "step_minutes": 1 }
+  }
+  `
+
+test "agrees with the plain model, on a plan that differs from the example in every field" {
+  set_time_limit(120s)
+  var given = plan.parse(other_plan)
+  given.tunnel.air_direction = each(:against_carts, :with_carts)
+  expect_as_in_model(given, 170)
+}
+
+fn expect_as_in_model(plan: Plan, minutes: Minutes) {
+  trial = run(plan, minutes)
+  expected = model.run(plan, minutes, pushes: 15)
+  expect trial.is_steady and trial.sizes.size == expected.moisture_percent.size
   for at, exit in trial.sizes {
     expect exit.moisture_percent.is_near(expected.moisture_percent[at], 0.1)
     expect exit.peak_celsius.is_near(expected.peak_celsius[at], 0.1)
