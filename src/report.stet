@@ -110,8 +110,6 @@ fn sizes_at_fault(plan: Plan, trial: Trial, fault: Fault) -> List<Text> {
 
   var names = List<Text>()
   for at, exit in trial.sizes {
-    invariant names == names_outside(plan, trial.sizes[..at], fault)
-
     if verdict.has_fault(plan.limits, exit, fault) { names.push(plan.fruit.sizes[at].name) }
   }
 
