@@ -115,7 +115,7 @@ test "the recommendation is the first row whose printed figures meet the limits"
 
   expect lines[3 + trials.size]
     == if first_fit is some(minutes) {
-      "Recommended: push a cart every {minutes} minutes."
+      "Recommended: push a cart every {minutes.with_commas()} minutes."
     } else {
       "No interval that was tried is workable."
     }
