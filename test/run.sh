@@ -49,6 +49,10 @@ sed 's/"from_minutes": 6/"from_minutes": 30/' plan.json > too-long.json
 expect_exit 1 "$PROGRAM" - < too-long.json
 expect_text out 'No interval that was tried is workable.'
 
+# A report that can't be written mustn't pass for an answer.
+expect_exit 3 sh -c '"$PROGRAM" too-long.json > /dev/full'
+expect_text err 'the report is incomplete'
+
 expect_exit 2 "$PROGRAM" missing
 expect_text err 'no such file or folder'
 
