@@ -39,8 +39,10 @@ The rest:
   little above the set temperature, and the water that a cart loses can be negative.
 - A push takes no time, and lets no heat out.
 - Running is steady once a whole tunnel's worth of carts leave alike, to 0.002 points of moisture and
-  0.002 °C. If that hasn't happened after 200 tunnels' worth, the row says "never settled", shows the
-  last cart, and isn't recommended.
+  0.002 °C, and the last one's water and heat balance as README.md says. If that hasn't happened after
+  200 tunnels' worth, the row says "never settled", shows the last cart, and isn't recommended.
+- A plan so extreme that rounding upsets the balance of water or heat is refused as bad input. That
+  can begin at around ten billion m³ of air an hour for each kg on a cart.
 - When no interval is workable, the advice is cooler air if any row that settled has some size too hot
   and none too dry, whether or not one is still too wet. That comes before any other advice. A row
   that's too hot and has a size too dry doesn't call for it, since a shorter interval may work.

@@ -66,26 +66,48 @@ carts take no heat, so expect a real tunnel to burn somewhat more. The burner's 
 the air.
 
 ## How far to trust it
-**Proved:**
-- Carts leave in the order that they went in, and the tunnel never holds more than its places.
-- Given the simulated figures, an interval is recommended only if the tunnel ran steadily and every
-  size left within the moisture range without overheating. If any interval meets that, the shortest
-  one is chosen. Working out those figures, and printing them, are only tested.
-- Given those figures, the advice is cooler air exactly when a row that settled has some size too hot
-  and none too dry. It's never more heat or longer intervals if a row that settled is too hot, and
-  never to look between two intervals if the shorter is too hot with no size too dry. Choosing among
-  the other advice, and putting any of it into words, are only tested.
+**Proved,** for any plan that's accepted, if the command runs to its end:
+- Carts leave in the order that they went in, and the tunnel never holds more than the plan's places.
+- The intervals that are simulated are just those that you asked for, once each and in order. Each
+  has a result for every size in the plan, and a size's peak temperature never falls.
+- An interval is called steady only if a whole tunnel's worth of carts left alike, and both of the
+  steady balances below were met.
+- Given the simulated figures, the line that begins "Recommended" names the shortest interval at which
+  the tunnel ran steadily and every size left within the moisture range without overheating. If there's
+  none, the report says that in its place. The two lines of figures below it are only tested.
+- The exit code is 0 when such an interval was printed, and 1 when the report says that there's none.
+  It's 2, with no report, if the simulation gave an error, and 3 if the report couldn't be written.
+- Each row has its own interval, each size's moisture in that size's column, and a verdict. That's
+  "workable" exactly when the row meets the limits, "never settled" if it didn't settle, and otherwise
+  names just the sizes that are too wet, too dry or too hot. The proof stops at the cells. Lining them
+  up, rounding the numbers and the other columns are only tested.
+- The printed advice is cooler air exactly when nothing works and a row that settled has some size too
+  hot and none too dry. It never says "more heat" or "longer" if a row that settled is too hot, and
+  never to look between two intervals if the shorter is too hot with no size too dry.
+- Other advice is only given if the rows show its reason, such as a wet row and a longer, dry one to
+  look between. That it's given whenever they do, and which comes first, are only tested.
+- Shares whose sum is from 99.9 to 100.1 pass the test of their total, and none do that are a
+  hundred-millionth further off. That sum is in floats, and its rounding at the edge is only tested.
+
+None of that proves that the simulated figures are right. They're checked and tested as follows.
 
 **Checked on every run:**
 - Between any two pushes, the water that the fruit loses matches what the air gains, to a millionth
-  of a cart's load. If it doesn't, the command stops with an error and prints no report.
+  of a cart's load. The burner's heat matches what's vented or kept in the fruit and the duct, to a
+  millionth of the heat scale. If either doesn't, the command stops with an error and prints no report.
 - A run counts as steady only if the water that a cart lost matches the water vented in one interval,
-  to a hundred-thousandth of the load.
+  to a hundred-thousandth of the load. The fuel that's reported also has to match the heat that the
+  vented air and the cart carry off, to a ten-thousandth of the heat scale. A row that says "never
+  settled" may miss both.
+
+The heat scale is the burner's heat in one interval, plus enough to evaporate a cart's load of water.
 
 **Only tested:**
 - Diffusion, against the exact solution for a sphere, and moist air, against published values.
-- The whole tunnel, against a second simulation that uses other numerical methods. In eight cases
+- The whole tunnel, against a second simulation that uses other numerical methods. In ten cases
   they agree to 0.1 points of moisture, 0.1 °C and 0.5% of fuel. Both make the assumptions above, and
   neither has been compared with a real tunnel.
-- That the burner's heat is all found in the vented air and the fruit.
-- Reading the plan, the report, and the exit codes.
+- That the air reaches every cart, in the plan's direction, and leaves each load on its own cart.
+- That the vented heat in those checks is measured rightly, and the daily totals.
+- That ordinary plans settle, and pass the checks.
+- Reading the plan and the command line, which plans are accepted, and the exit code for a refusal.
