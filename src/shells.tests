@@ -35,11 +35,22 @@ type Percent = Int where 0 <= it <= 100
 test "at any step length, just the chosen water leaves, and no shell goes below dry" (
   steps: List<(Exponent, Percent)>,
 ) {
+  expect_sound_steps(steps)
+}
+
+test "rounding stays small over a long run of sealed steps" {
+  expect_sound_steps(List.filled(2000, (Exponent(each(-11, -10, 8)), Percent(0))))
+}
+
+fn expect_sound_steps(steps: [(Exponent, Percent)]) {
   var shells = Shells.uniform(3.0)
-  for (exponent, percent) in steps {
+  for done, (exponent, percent) in steps {
     before = shells.mean()
     loss = shells.step(10.0.powi(exponent), skin => skin.greatest_loss() * F64(percent) / 100.0)
     expect shells.mean().is_near(before - loss, 1e-13)
-    expect shells.moisture.all(moisture => -1e-13 <= moisture <= 3.0 + 1e-13)
+
+    // A step can round a shell up by about 4e-15, and that adds up.
+    ceiling = 3.0 + max(1e-13, 1e-14 * F64(done + 1))
+    expect shells.moisture.all(moisture => -1e-13 <= moisture <= ceiling)
   }
 }
