@@ -192,6 +192,17 @@ test "agrees with the plain model, on a plan that differs from the example in ev
   expect_as_in_model(given, 170)
 }
 
+test "agrees with the plain model when nearly all of the air is reused" {
+  set_time_limit(120s)
+  var plan = short_plan()
+  plan.fruit.sizes = [FruitSize { name: "one", diameter_mm: 27.0, share_percent: 100.0 }]
+  plan.drying.heat_transfer_w_per_m2_k = 60.0
+  plan.air.flow_m3_per_hour = 3000.0
+  plan.air.reused_percent = 99.0
+  plan.heat.air_celsius = 80.0
+  expect_as_in_model(plan, 500)
+}
+
 fn expect_as_in_model(plan: Plan, minutes: Minutes) {
   trial = run(plan, minutes)
   expected = model.run(plan, minutes, pushes: 15)
