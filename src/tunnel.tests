@@ -1,3 +1,4 @@
+import ./plan { FruitSize }
 import ./samples { example_plan }
 
 test "carts come out in order, after a turn in every place, with the water accounted for" {
@@ -103,4 +104,50 @@ test "heat that floats can't balance gives no answer, even if there's no water t
   var tunnel = Tunnel.new(plan)
   _ = tunnel.push(plan)
   expect tunnel.run(plan, 60) fails HeatUnbalanced { .. }
+}
+
+table Reuse | percent: F64 {
+  nothing   | 0.0
+  usual     | 75.0
+  high      | 90.0
+  higher    | 95.0
+  very_high | 98.0
+  highest   | 99.0
+  sealed    | 99.9
+}
+
+// The third cart to leave, and the burner's heat until then. Each interval is run in `parts`, and
+// each part gets time steps of its own.
+fn third_cart(plan: Plan, minutes: Minutes, parts: Int) -> (Load, F64) {
+  var tunnel = Tunnel.new(plan), heat_kj = 0.0
+  loop {
+    if tunnel.push(plan) is some(cart) and cart.number == 2 { return (cart.load, heat_kj) }
+    for _ in 0..parts { heat_kj += tunnel.run(plan, minutes / parts).heat_kj }
+  }
+}
+
+test "the fruit and the fuel hardly depend on the length of a time step" (
+  reuse: Reuse,
+  direction: Direction,
+  is_wet: Bool,
+  is_hot: Bool,
+  is_windy: Bool,
+  is_long: Bool,
+) {
+  set_time_limit(120s)
+  var plan = example_plan()
+  plan.tunnel.places = 2
+  plan.tunnel.air_direction = direction
+  plan.fruit.sizes = [FruitSize { name: "one", diameter_mm: 27.0, share_percent: 100.0 }]
+  plan.fruit.start_moisture_percent = if is_wet { 75.0 } else { 45.0 }
+  plan.air.reused_percent = reuse.percent
+  plan.air.flow_m3_per_hour = if is_windy { 6000.0 } else { 2000.0 }
+  plan.heat.air_celsius = if is_hot { 85.0 } else { 65.0 }
+  minutes = if is_long { 720 } else { 240 }
+
+  (load, heat_kj) = third_cart(plan, minutes, parts: 1)
+  (finer, finer_kj) = third_cart(plan, minutes, parts: 8)
+  expect load.batches[0].moisture_percent().is_near(finer.batches[0].moisture_percent(), 0.1)
+  expect load.batches[0].peak_celsius.is_near(finer.batches[0].peak_celsius, 0.5)
+  expect heat_kj.is_near(finer_kj, 0.005 * finer_kj)
 }
