@@ -32,7 +32,8 @@ It exits with 0 if it recommends an interval, 1 if none works, 2 for bad input, 
 write the report. Give `-` in place of the file to read standard input.
 
 The example takes under a second. A tunnel of 100 places, with 10 sizes and 30 intervals, takes about
-45 seconds on four cores.
+45 seconds on four cores. Reusing more than 75% of the air calls for shorter time steps, so a plan
+takes up to 2.5 times as long at 90%, and up to 25 times at 99%.
 
 ## The plan
 Copy examples/malatya.json and change it. Its constants are plausible but not measured, so fit them
@@ -61,9 +62,9 @@ to your own fruit before you rely on the answer. All moisture percentages are of
 ## The model
 Each fruit is a sphere of 32 shells, through which water diffuses to the skin. It has one
 temperature, no stone, and doesn't shrink. Each size lies on its own trays. Air trades heat and water
-with one cart after another, and then part of it is mixed with fresh air and reheated. Walls and
-carts take no heat, so expect a real tunnel to burn somewhat more. The burner's fumes stay out of
-the air.
+with one cart after another, and then part of it is mixed with fresh air and reheated. It takes one
+time step to go round. Walls and carts take no heat, so expect a real tunnel to burn somewhat more.
+The burner's fumes stay out of the air.
 
 ## How far to trust it
 **Proved,** for any plan that's accepted, if the command runs to its end:
@@ -104,9 +105,12 @@ The heat scale is the burner's heat in one interval, plus enough to evaporate a 
 
 **Only tested:**
 - Diffusion, against the exact solution for a sphere, and moist air, against published values.
-- The whole tunnel, against a second simulation that uses other numerical methods. In ten cases
+- The whole tunnel, against a second simulation that uses other numerical methods. In eleven cases
   they agree to 0.1 points of moisture, 0.1 °C and 0.5% of fuel. Both make the assumptions above, and
   neither has been compared with a real tunnel.
+- That shorter time steps change little, at any share of reuse: in the plans tested, under 0.1 points
+  of moisture, 0.5 °C and 0.5% of fuel. That's no bound for other plans. The peak tends to come out
+  low, and so does the moisture if nearly all the air is reused, so leave some margin in your limits.
 - That the air reaches every cart, in the plan's direction, and leaves each load on its own cart.
 - That the vented heat in those checks is measured rightly, and the daily totals.
 - That ordinary plans settle, and pass the checks.

@@ -5,8 +5,12 @@ import ./load { Load }
 import ./plan { Direction, Minutes, Plan }
 import ./track { Cart, End, Track }
 
-// Time steps in a cart's whole stay, so that accuracy is alike for short and long intervals.
+// The fewest time steps in a cart's whole stay, so that short and long intervals are as accurate.
 const steps_per_stay = 2000
+
+// Air takes a step to go round, so air that's reused holds its water and heat for many steps. That
+// delay comes from the method. To keep it short, all the air is replaced this often in a stay.
+const air_changes_per_stay = 500.0
 
 // The fruit's loss and the air's gain may differ by this share of one cart's load.
 const water_tolerance = 1e-6
@@ -87,6 +91,15 @@ table air_inlet(direction: Direction) -> End {
   :with_carts    => :entrance
 }
 
+fn steps_between_pushes(plan: Plan, minutes: Minutes) -> Int {
+  steps_per_change = 100.0 / (100.0 - plan.air.reused_percent)
+  for_reuse = air_changes_per_stay * steps_per_change / F64(plan.tunnel.places)
+
+  // No real air goes round in under a second, so reuse never calls for a step shorter than that.
+  needed = min(for_reuse, F64(minutes) * 60.0).ceil().to_int() else panic("some air is fresh")
+  max(needed, steps_per_stay.ceil_div(plan.tunnel.places))
+}
+
 // Runs the fan and the burner until the next push is due.
 pub fn Tunnel.run(edit self, plan: Plan, minutes: Minutes) -> Cycle {
   proved require @follows(plan)
@@ -101,7 +114,7 @@ pub fn Tunnel.run(edit self, plan: Plan, minutes: Minutes) -> Cycle {
       <= 1e-6 * (result.heat_kj + 2501.0 * plan.tunnel.cart_load_kg)
   }
 
-  steps = steps_per_stay.ceil_div(plan.tunnel.places)
+  steps = steps_between_pushes(plan, minutes)
   seconds = F64(minutes) * 60.0 / F64(steps)
 
   water_before_kg = @water_kg()

@@ -90,7 +90,7 @@ test "over many steps and pushes, the burner pays for the vented air and the car
 
   // Each cart goes in at 28 °C, with 165 kg of dry matter and 135 kg of water.
   came_in_kj = 6.0 * (1.5 * 165.0 + 4.186 * 135.0) * 28.0
-  step_seconds = 5400.0 / F64(steps_per_stay.ceil_div(plan.tunnel.places))
+  step_seconds = 5400.0 / F64(steps_between_pushes(plan, 90))
   in_duct_kj = step_seconds * tunnel.exhaust.kg_per_second * tunnel.exhaust.air.enthalpy()
   expect (burned_kj + came_in_kj).is_near(left_kj + tunnel.heat_kj() + in_duct_kj, 0.001)
 }
@@ -150,4 +150,11 @@ test "the fruit and the fuel hardly depend on the length of a time step" (
   expect load.batches[0].moisture_percent().is_near(finer.batches[0].moisture_percent(), 0.1)
   expect load.batches[0].peak_celsius.is_near(finer.batches[0].peak_celsius, 0.5)
   expect heat_kj.is_near(finer_kj, 0.005 * finer_kj)
+}
+
+test "reuse only shortens the steps above 75%, and never to less than a second" {
+  var plan = example_plan()
+  (percent, steps) = each((0.0, 200), (75.0, 200), (87.5, 400), (99.99999999999999, 2400))
+  plan.air.reused_percent = percent
+  expect steps_between_pushes(plan, 40) == steps
 }
