@@ -36,6 +36,10 @@ pub fn suggest(limits: Limits, trials: [Trial]) -> Advice? {
   }
 
   // Nor is any other advice given without its reason.
+  claim if result is not none {
+    any trial in trials { trial.is_steady }
+  }
+
   claim if result == :sort_the_sizes {
     any trial in trials { ends_wet(limits, trial) and ends_dry(limits, trial) }
   }
@@ -117,6 +121,8 @@ fn shows(limits: Limits, trial: Trial, fault: Fault) -> Bool {
 
 pub fn Advice.sentence(self) -> Text {
   claim (self == :cool_the_air) == result.ends_with("Try cooler air.")
+  claim (self == :sort_the_sizes) == result.contains("Dry them apart")
+  claim (self == :try_shorter) == result.contains("shorter intervals")
   claim adds_heat_or_time(self) == (result.contains("more heat") or result.contains("longer"))
   claim if self is :try_between(shorter, longer) {
     result.ends_with(
