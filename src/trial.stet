@@ -198,6 +198,21 @@ fn next_cart(edit tunnel: Tunnel, plan: Plan, minutes: Minutes) -> Trial {
   proved require tunnel.follows(plan)
   claim tunnel.follows(plan)
 
+  // The figures are those of the one cart that left, and of the one interval before it did.
+  claim if succeeds { Tunnel.run.calls.size == 1 and Tunnel.push.calls.size == 1 }
+  claim before Tunnel.push { Tunnel.run returned _ }
+  claim before measure(_, _, load, cycle) {
+    (last Tunnel.push returned some(cart) and identical(load, cart.load))
+      and (last Tunnel.run returned ran and identical(cycle, ran))
+  }
+
+  claim if succeeds {
+    last measure returned measured and identical(result, measured)
+  }
+
+  // One cart alone can't show that running is steady.
+  claim if succeeds { not result.is_steady }
+
   cycle = tunnel.run(plan, minutes)
   cart = tunnel.push(plan) else panic("a full tunnel gives a cart at every push")
   measure(plan, minutes, cart.load, cycle)

@@ -75,6 +75,14 @@ pub fn Tunnel.push(edit self, plan: Plan) -> Cart<Load>? {
   claim @follows(plan)
   claim if result is some(cart) { cart.load.has_sizes_of(plan) }
 
+  // One wet cart joins the back of the line, and no cart but the front one leaves it.
+  spec wet = Cart { number: (old self).track.entered, load: Load.new(plan) }
+  claim if result is some(cart) {
+    identical([cart] + @track.carts, (old self).track.carts + [wet])
+  } else {
+    identical(@track.carts, (old self).track.carts + [wet])
+  }
+
   @track.push(Load.new(plan))
 }
 
@@ -104,6 +112,11 @@ fn steps_between_pushes(plan: Plan, minutes: Minutes) -> Int {
 pub fn Tunnel.run(edit self, plan: Plan, minutes: Minutes) -> Cycle {
   proved require @follows(plan)
   claim @follows(plan)
+
+  // No cart comes or goes between pushes.
+  claim @track.entered == (old self).track.entered
+  claim @track.departed == (old self).track.departed
+
   claim if succeeds {
     identical(result.fruit_lost_kg, (old self).water_kg() - @water_kg())
       and (result.fruit_lost_kg - result.air_gained_kg).abs() <= 1e-6 * plan.tunnel.cart_load_kg
