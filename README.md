@@ -70,7 +70,7 @@ The burner's fumes stay out of the air.
 **Proved,** for any plan that's accepted, if the command runs to its end:
 - Carts leave in the order that they went in, and the tunnel never holds more than the plan's places.
 - The intervals that are simulated are just those that you asked for, once each and in order. Each
-  has a result for every size in the plan, and a size's peak temperature never falls.
+  has a result for every size in the plan, and no step of drying lowers a size's peak temperature.
 - An interval is called steady only if a whole tunnel's worth of carts left alike, and both of the
   steady balances below were met.
 - Given the simulated figures, the line that begins "Recommended" names the shortest interval at which

@@ -31,6 +31,12 @@ pub fn Load.stored_kj(self) -> F64 { @batches.sum(batch => batch.stored_kj()) }
 pub fn Load.dry(edit self, plan: Plan, air: Air, air_kg: F64, seconds: F64) -> Air {
   claim if (old self).has_sizes_of(plan) { @has_sizes_of(plan) }
 
+  // No size forgets how hot it has been, and its peak takes in this step too.
+  claim @batches.size == (old self).batches.size and every at, batch in @batches {
+    not (batch.peak_celsius < (old self).batches[at].peak_celsius)
+      and not (batch.peak_celsius < batch.celsius)
+  }
+
   area_m2 = @batches.sum(batch => batch.area_m2)
   kj_per_degree = plan.drying.heat_transfer_w_per_m2_k / 1000.0 * area_m2 * seconds
   transfer_units = kj_per_degree / (air_kg * specific_heat(air.humidity))
