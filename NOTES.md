@@ -1,7 +1,17 @@
 # Notes
 
 ## Open questions about the spec
-None.
+1. Should two sizes with the same name be refused? They're accepted, so a verdict such as "too dry:
+   small" may not say which column it means. The recommendation isn't affected.
+2. What are the most places, intervals and minutes that a plan may ask for? There's no limit. So a
+   `to_minutes` of a trillion uses up the memory and exits with 102, and smaller mistakes can run for
+   days. With limits, such a plan would be refused at once.
+3. Should a peak that's a millionth of a degree over the limit pass? It doesn't. If the limit is the
+   burner's own temperature, fruit that stays until it stops drying (100 hours in the example, with no
+   reuse) can read "too hot" from rounding alone. That errs on the safe side.
+4. Should the advice say so when no setting can help? Fruit that goes in drier than the range gets
+   "Try shorter intervals", even at 1 minute. Outside air that's above the fruit's limit gets the usual
+   advice too, though the fruit goes in too hot.
 
 ## Rules that must always hold
 1. Carts leave in the order that they went in.
@@ -35,8 +45,9 @@ The rest:
   100% of the air can be reused.
 - An unknown field in the plan is an error, so that a misspelling can't fall back on a default.
 - The burner never cools. Air that's already above the set temperature goes in as it is.
-- Fruit that's cold or very dry takes up water from humid air. That warms it, so its peak can be a
-  little above the set temperature, and the water that a cart loses can be negative.
+- Fruit that's cold or very dry takes up water from humid air. That warms it, so its peak can be
+  above the set temperature, by several degrees if most of the air is reused. The water that a cart
+  loses can be negative.
 - A push takes no time, and lets no heat out.
 - Running is steady once a whole tunnel's worth of carts leave alike, to 0.002 points of moisture and
   0.002 °C, and the last one's water and heat balance as README.md says. If that hasn't happened after
@@ -46,3 +57,4 @@ The rest:
 - When no interval is workable, the advice is cooler air if any row that settled has some size too hot
   and none too dry, whether or not one is still too wet. That comes before any other advice. A row
   that's too hot and has a size too dry doesn't call for it, since a shorter interval may work.
+- There's no advice if no row settled, or if the fruit goes from too wet to too dry in one minute.

@@ -26,7 +26,8 @@ Each cart loses 87.50 kg of water, and the air carries off 87.50 kg.
 ```
 
 The figures are for steady running, round the clock. Peak is the hottest that any fruit gets, output
-is dried fruit, and `m3/t` is fuel for a tonne of it. If no interval works, it suggests what to try.
+is dried fruit, and `m3/t` is fuel for a tonne of it. If no interval works, it usually suggests what
+to try.
 
 It exits with 0 if it recommends an interval, 1 if none works, 2 for bad input, and 3 if it can't
 write the report. Give `-` in place of the file to read standard input.
