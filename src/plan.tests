@@ -33,6 +33,11 @@ test "a number out of range is refused by name" {
     .starts_with(`"air.flow_m3_per_hour": `)
 }
 
+test "a to_minutes of a trillion is refused" {
+  expect complaint(`"to_minutes": 60`, `"to_minutes": 1000000000000`)
+    == `"intervals.to_minutes": can't be more than 10080`
+}
+
 test "numbers that contradict each other are refused" {
   expect complaint(`"share_percent": 50`, `"share_percent": 49`)
     == `"fruit.sizes": must have shares that add up to 100`
