@@ -29,6 +29,15 @@ pub data Plan is Json {
   intervals: Intervals,
 }
 
+// The owner's limits on a plan. `Intervals.list` claims the one on the count of intervals.
+pub spec fn Plan.is_within_limits(self) -> Bool {
+  @tunnel.places <= 100
+    and @fruit.sizes.size <= 12
+    and @intervals.from_minutes <= 10_080
+    and @intervals.to_minutes <= 10_080
+    and @intervals.step_minutes <= 10_080
+}
+
 pub type Direction = against_carts | with_carts
 
 pub data Layout {
@@ -99,6 +108,7 @@ pub data Intervals { from_minutes: Minutes, to_minutes: Minutes, step_minutes: M
 // The intervals to compare, shortest first. Both ends are included, even if the last step is short.
 pub fn Intervals.list(self) -> List<Minutes> {
   claim @asks_for(result)
+  claim result.size <= 100
 
   var minutes = List<Minutes>()
   for each in @from_minutes..@to_minutes by @step_minutes { minutes.push(each) }

@@ -14,9 +14,30 @@ test "the air runs against the carts, unless the plan says otherwise" {
   expect parse(example_with("against_carts", "with_carts")).tunnel.air_direction == :with_carts
 }
 
-fn complaint(part: Str, replacement: Str) -> Text {
-  _ = parse(example_with(part, replacement)) catch e { return "{e}" }
+fn complaint_about(source: [u8]) -> Text {
+  _ = parse(source) catch e { return "{e}" }
   "accepted"
+}
+
+fn complaint(part: Str, replacement: Str) -> Text {
+  complaint_about(example_with(part, replacement))
+}
+
+// The example's text, with sizes of these names and shares. Shares are in thousandths of a percent.
+fn example_with_sizes(sizes: [(Text, Int)]) -> List<u8> {
+  objects = sizes.map(((name, share)) => {
+    percent = "{share / 1000}.{(share % 1000).zero_pad(3)}"
+    `{ "name": "` + name + `", "diameter_mm": 27, "share_percent": ` + percent + " }"
+  })
+
+  (before, some(rest)) = example.cut('[') else panic("the example has a list of sizes")
+  (_, some(after)) = rest.cut(']') else panic("the example's list of sizes ends")
+  concat([before, "[{objects.join(", ")}]", after])
+}
+
+// The same, with the load shared evenly.
+fn example_with_names(names: [Text]) -> List<u8> {
+  example_with_sizes(names.map(name => (name, 100_000 / names.size)))
 }
 
 test "a number out of range is refused by name" {
@@ -38,6 +59,70 @@ test "a to_minutes of a trillion is refused" {
     == `"intervals.to_minutes": can't be more than 10080`
 }
 
+// Where a number stands against its limit.
+type Amount = least | just_under | at_limit | just_over | far_over
+
+fn Amount.against(self, limit: Int) -> Int {
+  match self {
+    :least => 1
+    :just_under => limit - 1
+    :at_limit => limit
+    :just_over => limit + 1
+    :far_over => limit * 8
+  }
+}
+
+fn example_with_intervals(from: Int, to: Int, step: Int) -> List<u8> {
+  example_with(
+    `"from_minutes": 30, "to_minutes": 60, "step_minutes": 5`,
+    "\"from_minutes\": {from}, \"to_minutes\": {to}, \"step_minutes\": {step}",
+  )
+}
+
+test "each number is accepted up to its limit, and beyond it is refused by name, with the limit" {
+  amount = each(Amount.all)
+  (places, sizes, minutes) = (amount.against(100), amount.against(12), amount.against(10_080))
+  (source, refusal) = each(
+    (
+      example_with(`"places": 10`, "\"places\": {places}"),
+      `"tunnel.places": can't be more than 100`,
+    ),
+    (
+      example_with_names(List.filled_by(sizes, at => "size {at}")),
+      `"fruit.sizes": can't have more than 12 sizes`,
+    ),
+    (
+      example_with_intervals(minutes, 10_080, 10_080),
+      `"intervals.from_minutes": can't be more than 10080`,
+    ),
+    (example_with_intervals(1, minutes, 1000), `"intervals.to_minutes": can't be more than 10080`),
+    (example_with_intervals(30, 60, minutes), `"intervals.step_minutes": can't be more than 10080`),
+  )
+
+  expect complaint_about(source)
+    == if amount is :just_over | :far_over { refusal } else { "accepted" }
+}
+
+type Start = Int where 1 <= it <= 1000
+type Step = Int where 1 <= it <= 80
+
+test "a range is accepted just if it has at most 100 intervals" (from: Start, step: Step) {
+  for to in from + 98 * step..=from + 100 * step + 1 {
+    var count = 1, minutes = Int(from)
+    while minutes < to {
+      minutes += step
+      count += 1
+    }
+
+    expect complaint_about(example_with_intervals(from, to, step))
+      == if count <= 100 {
+        "accepted"
+      } else {
+        `"intervals": can't have more than 100 intervals to compare, counting both ends`
+      }
+  }
+}
+
 test "numbers that contradict each other are refused" {
   expect complaint(`"share_percent": 50`, `"share_percent": 49`)
     == `"fruit.sizes": must have shares that add up to 100`
@@ -50,14 +135,7 @@ test "numbers that contradict each other are refused" {
 
 // Whether the example is read with these shares, which are in thousandths of a percent.
 fn accepts_shares(thousandths: [Int]) -> Bool {
-  sizes = thousandths.map(share => {
-    percent = "{share / 1000}.{(share % 1000).zero_pad(3)}"
-    `{ "name": "any", "diameter_mm": 27, "share_percent": ` + percent + " }"
-  })
-
-  (before, some(rest)) = example.cut('[') else panic("the example has a list of sizes")
-  (_, some(after)) = rest.cut(']') else panic("the example's list of sizes ends")
-  _ = parse(concat([before, "[{sizes.join(", ")}]", after])) catch e {
+  _ = parse(example_with_sizes(thousandths.map(share => ("any", share)))) catch e {
     expect "{e}" == `"fruit.sizes": must have shares that add up to 100`
     return false
   }

@@ -62,7 +62,9 @@ pub fn heat_scale_kj(plan: Plan, heat_kj: F64) -> F64 {
   heat_kj + latent_heat * plan.tunnel.cart_load_kg
 }
 
+// Every simulation begins here.
 pub fn Tunnel.new(plan: Plan) -> Tunnel {
+  proved require plan.is_within_limits()
   claim result.follows(plan)
 
   exhaust = Stream { air: heater.outside_air(plan), kg_per_second: 0.0 }
