@@ -3,13 +3,10 @@
 ## Open questions about the spec
 1. Should two sizes with the same name be refused? They're accepted, so a verdict such as "too dry:
    small" may not say which column it means. The recommendation isn't affected.
-2. What are the most places, intervals and minutes that a plan may ask for? There's no limit. So a
-   `to_minutes` of a trillion uses up the memory and exits with 102, and smaller mistakes can run for
-   days. With limits, such a plan would be refused at once.
-3. Should a peak that's a millionth of a degree over the limit pass? It doesn't. If the limit is the
+2. Should a peak that's a millionth of a degree over the limit pass? It doesn't. If the limit is the
    burner's own temperature, fruit that stays until it stops drying (100 hours in the example, with no
    reuse) can read "too hot" from rounding alone. That errs on the safe side.
-4. Should the advice say so when no setting can help? Fruit that goes in drier than the range gets
+3. Should the advice say so when no setting can help? Fruit that goes in drier than the range gets
    "Try shorter intervals", even at 1 minute. Outside air that's above the fruit's limit gets the usual
    advice too, though the fruit goes in too hot.
 
@@ -23,6 +20,7 @@
 7. The advice is never to add heat or lengthen the interval when a row that settled is too hot.
 8. The advice is never to look between two intervals when the shorter is too hot and has no size too
    dry.
+9. No plan is simulated that's beyond the limits in README.md on places, sizes, minutes and intervals.
 
 ## Other rules
 The owner has settled these five:

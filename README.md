@@ -60,6 +60,14 @@ to your own fruit before you rely on the answer. All moisture percentages are of
 | `limits` | `min_moisture_percent`, `max_moisture_percent`, `max_fruit_celsius` | What every size has to meet |
 | `intervals` | `from_minutes`, `to_minutes`, `step_minutes` | The intervals to compare, in whole minutes |
 
+A plan may have at most:
+- 100 places;
+- 12 sizes;
+- 10080 minutes (a week) in each of `from_minutes`, `to_minutes` and `step_minutes`;
+- 100 intervals to compare, counting both ends. So 1 to 199 by 2 is accepted, and 1 to 200 by 2 isn't.
+
+One that's beyond a limit is refused at once, as bad input.
+
 ## The model
 Each fruit is a sphere of 32 shells, through which water diffuses to the skin. It has one
 temperature, no stone, and doesn't shrink. Each size lies on its own trays. Air trades heat and water

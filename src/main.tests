@@ -209,6 +209,19 @@ test "bad input is refused with its reason" with scenarios {
   })
 }
 
+test "a plan that would run away is refused" with scenarios {
+  with_tool(() => {
+    expect run_command("-", input: example_with(`"to_minutes": 60`, `"to_minutes": 1000000000000`))
+      == refusal(`"intervals.to_minutes": can't be more than 10080`)
+    too_many = example_with(
+      intervals + `, "step_minutes": 5`,
+      `"from_minutes": 1, "to_minutes": 200, "step_minutes": 2`,
+    )
+    expect run_command("-", input: too_many)
+      == refusal(`"intervals": can't have more than 100 intervals to compare, counting both ends`)
+  })
+}
+
 test "numbers too extreme to work with give an error, and no report" with scenarios {
   with_tool(() => {
     expect run_changed("9.6", "1e-310")

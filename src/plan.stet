@@ -1,5 +1,6 @@
 // The operator's description of the tunnel and the fruit, as it's read from a JSON file. Ranges are
-// those that physics sets, or within which the formulas for liquid water and moist air hold.
+// those that physics sets, or within which the formulas for liquid water and moist air hold. The
+// owner has also limited the places, sizes and intervals, so that a slip can't run away.
 import json { Json }
 import ./air { saturation_kpa }
 import ./track { Places }
@@ -10,7 +11,7 @@ pub type Percent = F64 where 0.0 <= it <= 100.0, "must be from 0 to 100"
 pub type SomePercent = F64 where 0.0 < it <= 100.0, "must be above 0, and at most 100"
 pub type PartialPercent = F64 where 0.0 <= it < 100.0, "must be at least 0, and below 100"
 pub type Celsius = F64 where 0.0 <= it <= 200.0, "must be from 0 to 200"
-pub type Minutes = Int where it >= 1, "must be at least 1"
+pub type Minutes = Int where it >= 1, "must be at least 1", it <= 10_080, "can't be more than 10080"
 pub type Name = Text where is_printable(it), "can't be blank, or have control characters"
 
 fn is_printable(name: Str) -> Bool {
@@ -41,7 +42,7 @@ pub spec fn Plan.is_within_limits(self) -> Bool {
 pub type Direction = against_carts | with_carts
 
 pub data Layout {
-  places: Places,
+  places: Places where it <= 100, "can't be more than 100",
   cart_load_kg: Positive,  // of fruit, as it goes in
   air_direction: Direction = :against_carts,
 }
@@ -54,7 +55,9 @@ pub data Fruit {
 
 pub data FruitSize { name: Name, diameter_mm: Positive, share_percent: SomePercent }
 
-pub type Sizes = List<FruitSize> where fills_a_cart(it), "must have shares that add up to 100"
+pub type Sizes = List<FruitSize>
+  where it.size <= 12, "can't have more than 12 sizes",
+    fills_a_cart(it), "must have shares that add up to 100"
 
 // The slack of 0.1 lets three equal shares be written as 33.3. As floats those add up to a hair
 // under 99.9, so a billionth more is allowed for rounding.
@@ -103,7 +106,9 @@ pub data Limits {
     "has a min_moisture_percent above its max_moisture_percent"
 
 pub data Intervals { from_minutes: Minutes, to_minutes: Minutes, step_minutes: Minutes }
-  where from_minutes <= to_minutes, "has a from_minutes above its to_minutes"
+  where from_minutes <= to_minutes, "has a from_minutes above its to_minutes",
+    (to_minutes - from_minutes).ceil_div(step_minutes) + 1 <= 100,
+    "can't have more than 100 intervals to compare, counting both ends"
 
 // The intervals to compare, shortest first. Both ends are included, even if the last step is short.
 pub fn Intervals.list(self) -> List<Minutes> {

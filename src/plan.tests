@@ -150,8 +150,8 @@ test "the shares may miss 100 by 0.1, and no more" {
   expect not accepts_shares([])
 }
 
-type SmallShare = Int where 1 <= it <= 3000
-type SmallShares = List<SmallShare> where 1 <= it.size <= 30
+type SmallShare = Int where 1 <= it <= 9000
+type SmallShares = List<SmallShare> where 1 <= it.size <= 10
 
 test "rounding doesn't move that edge, however the load is split" (shares: SmallShares) {
   for total in [99_899, 99_900, 100_100, 100_101] {
@@ -172,4 +172,4 @@ fn listed(from_minutes: Minutes, to_minutes: Minutes, step_minutes: Minutes) -> 
 expect listed(30, 60, 15) == [30, 45, 60]
 expect listed(30, 50, 15) == [30, 45, 50]
 expect listed(30, 30, 15) == [30]
-expect listed(30, 40, Int.max_value()) == [30, 40]
+expect listed(30, 40, 10_080) == [30, 40]

@@ -129,7 +129,10 @@ pub fn Tunnel.run(edit self, plan: Plan, minutes: Minutes) -> Cycle {
       <= 1e-6 * (result.heat_kj + 2501.0 * plan.tunnel.cart_load_kg)
   }
 
-  steps = steps_between_pushes(plan, minutes)
+  @run_in_steps(plan, minutes, steps_between_pushes(plan, minutes))
+}
+
+fn Tunnel.run_in_steps(edit self, plan: Plan, minutes: Minutes, steps: Int) -> Cycle {
   seconds = F64(minutes) * 60.0 / F64(steps)
 
   water_before_kg = @water_kg()

@@ -42,9 +42,7 @@ fn Tunnel.heat_kj(self) -> F64 {
 }
 
 test "the burner's heat is all found in the vented air and the fruit" {
-  // With this many places, a run is a single step, so the test sees all of the exhaust.
   var plan = example_plan()
-  plan.tunnel.places = steps_per_stay
   plan.air.reused_percent = each(0.0, 75.0)
   plan.heat.max_output_kw = each(50.0, 1000.0)
   outside = heater.outside_air(plan)
@@ -54,8 +52,9 @@ test "the burner's heat is all found in the vented air and the fruit" {
   start_kj = tunnel.heat_kj()
   var burned_kj = 0.0, vented_kj = 0.0, reported_kj = 0.0
   for _ in 0..200 {
+    // Each run is a single step, so the test sees all of the exhaust.
     exhaust = tunnel.exhaust
-    cycle = tunnel.run(plan, 1)
+    cycle = tunnel.run_in_steps(plan, minutes: 1, steps: 1)
     burned_kj += cycle.heat_kj
     reported_kj += cycle.vented_kj
     wanted_kg = 5.0 * plan.air.reused_percent / 100.0 / exhaust.air.volume(90.5)
