@@ -132,4 +132,20 @@ pub spec fn Intervals.asks_for(self, minutes: [Minutes]) -> Bool {
     and every at in 0..last { minutes[at] == @from_minutes + at * @step_minutes }
 }
 
-pub fn parse(source: [u8]) -> Plan { json.decode_strict<Plan>(source, accepts_non_finite: false) }
+pub fn parse(source: [u8]) -> Plan {
+  json.decode_strict<Plan>(source, accepts_non_finite: false) catch e { fail with_limit(e) }
+}
+
+// A number that's too long for an Int never reaches its type's `where`, which would give the limit.
+fn with_limit(take error: json.Error) -> json.Error {
+  if error.reason.unquoted() != "is out of range" { return error }
+
+  match error.path {
+    "tunnel.places" => error.reason = "must be from 1 to 100"
+    "intervals.from_minutes" | "intervals.to_minutes" | "intervals.step_minutes" =>
+      error.reason = "must be from 1 to 10080"
+    else => {}
+  }
+
+  error
+}

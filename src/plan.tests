@@ -103,6 +103,17 @@ test "each number is accepted up to its limit, and beyond it is refused by name,
     == if amount is :just_over | :far_over { refusal } else { "accepted" }
 }
 
+test "a number with too many digits to read is refused with its limit too" {
+  (part, field, limit) = each(
+    (`"places": 10`, "tunnel.places", 100),
+    (`"from_minutes": 30`, "intervals.from_minutes", 10_080),
+    (`"to_minutes": 60`, "intervals.to_minutes", 10_080),
+    (`"step_minutes": 5`, "intervals.step_minutes", 10_080),
+  )
+
+  expect complaint(part, part + "0".repeat(20)) == "\"{field}\": must be from 1 to {limit}"
+}
+
 type Start = Int where 1 <= it <= 1000
 type Step = Int where 1 <= it <= 80
 
