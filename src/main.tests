@@ -222,6 +222,13 @@ test "a plan that would run away is refused" with scenarios {
   })
 }
 
+test "two sizes with the same name are refused" with scenarios {
+  with_tool(() => {
+    expect run_changed(`"large"`, each(`"small"`, `"small "`))
+      == refusal(`"fruit.sizes": the names must differ`)
+  })
+}
+
 test "numbers too extreme to work with give an error, and no report" with scenarios {
   with_tool(() => {
     expect run_changed("9.6", "1e-310")
