@@ -2,6 +2,7 @@
 // those that physics sets, or within which the formulas for liquid water and moist air hold. The
 // owner has also limited the places, sizes and intervals, so that a slip can't run away.
 import json { Json }
+import unicode
 import ./air { saturation_kpa }
 import ./track { Places }
 
@@ -37,6 +38,15 @@ pub spec fn Plan.is_within_limits(self) -> Bool {
     and @intervals.from_minutes <= 10_080
     and @intervals.to_minutes <= 10_080
     and @intervals.step_minutes <= 10_080
+}
+
+// Whoever reads a size's name in the report can tell which size is meant.
+pub spec fn Plan.has_clear_names(self) -> Bool {
+  every at, size in @fruit.sizes {
+    every other_at, other in @fruit.sizes {
+      if unicode.trim(size.name) == unicode.trim(other.name) { at == other_at }
+    }
+  }
 }
 
 pub type Direction = against_carts | with_carts

@@ -134,6 +134,35 @@ test "a range is accepted just if it has at most 100 intervals" (from: Start, st
   }
 }
 
+// No two of these are the same name.
+table Word    | spelling: Str {
+  small       | "small"
+  capital     | "Small"
+  smaller     | "smaller"
+  two_words   | "extra small"
+  wider_apart | "extra  small"
+  turkish     | "küçük"
+}
+
+table Padding | spaces: Str {
+  nothing     | ""
+  one         | " "
+  several     | "   "
+  no_break    | "\u{a0}"
+}
+
+type PaddedWords = List<(Padding, Word, Padding)> where 1 <= it.size <= 7
+
+test "sizes are accepted just if no name comes twice, and keep their names" (padded: PaddedWords) {
+  names = padded.map(((left, word, right)) => "{left.spaces}{word.spelling}{right.spaces}")
+  source = example_with_names(names)
+  if Word.all.any(word => padded.count(each => each.1 == word) > 1) {
+    expect complaint_about(source) == `"fruit.sizes": the names must differ`
+  } else {
+    expect parse(source).fruit.sizes.map(size => Text(size.name)) == names
+  }
+}
+
 test "numbers that contradict each other are refused" {
   expect complaint(`"share_percent": 50`, `"share_percent": 49`)
     == `"fruit.sizes": must have shares that add up to 100`
