@@ -1,12 +1,10 @@
 # Notes
 
 ## Open questions about the spec
-1. Should two sizes with the same name be refused? They're accepted, so a verdict such as "too dry:
-   small" may not say which column it means. The recommendation isn't affected.
-2. Should a peak that's a millionth of a degree over the limit pass? It doesn't. If the limit is the
+1. Should a peak that's a millionth of a degree over the limit pass? It doesn't. If the limit is the
    burner's own temperature, fruit that stays until it stops drying (100 hours in the example, with no
    reuse) can read "too hot" from rounding alone. That errs on the safe side.
-3. Should the advice say so when no setting can help? Fruit that goes in drier than the range gets
+2. Should the advice say so when no setting can help? Fruit that goes in drier than the range gets
    "Try shorter intervals", even at 1 minute. Outside air that's above the fruit's limit gets the usual
    advice too, though the fruit goes in too hot.
 
@@ -21,6 +19,7 @@
 8. The advice is never to look between two intervals when the shorter is too hot and has no size too
    dry.
 9. No plan is simulated that's beyond the limits in README.md on places, sizes, minutes and intervals.
+10. No plan is simulated that has two sizes of one name.
 
 ## Other rules
 The owner has settled these five:
@@ -39,6 +38,8 @@ The rest:
 - Both ends of the range of intervals are tried, even if the last step is short. Nothing between the
   steps is tried.
 - The shares of the sizes have to add up to 100, give or take 0.1, and are then scaled to fill the cart.
+- Any Unicode space at either end of a size's name is ignored when names are compared, such as a
+  no-break space. Spaces inside a name count. Names print as they were written.
 - Temperatures in the plan have to be from 0 to 200 °C, where the formulas for water hold. Less than
   100% of the air can be reused.
 - An unknown field in the plan is an error, so that a misspelling can't fall back on a default.

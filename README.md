@@ -66,7 +66,8 @@ A plan may have at most:
 - 10080 minutes (a week) in each of `from_minutes`, `to_minutes` and `step_minutes`;
 - 100 intervals to compare, counting both ends. So 1 to 199 by 2 is accepted, and 1 to 200 by 2 isn't.
 
-One that's beyond a limit is refused at once, as bad input.
+One that's beyond a limit is refused at once, as bad input. So is one in which two sizes have the same
+name, ignoring spaces at either end. "small" and "Small" differ.
 
 ## The model
 Each fruit is a sphere of 32 shells, through which water diffuses to the skin. It has one

@@ -193,6 +193,25 @@ test "sizes are dried apart if the only hot row has one too dry" with scenarios 
   expect_nothing_works(given, stdout)
 }
 
+test "names may differ by case alone, and an interval may be a week" with scenarios {
+  var given = plan_at(air: 65.0, fruit_limit: 68.0, from: 10_080, to: 10_080, step: 1)
+  given.tunnel.places = 1
+  given.fruit.sizes = [
+    FruitSize { name: "small", diameter_mm: 24.0, share_percent: 50.0 },
+    FruitSize { name: "Small", diameter_mm: 27.0, share_percent: 50.0 },
+  ]
+  stdout = """
+     Push   Stay    small    Small  Peak  Output    Fuel    Fuel  Verdict
+      min      h  % water  % water    °C  kg/day  m3/day    m3/t
+    10080  168.0      2.2      2.2  65.0      24   144.7  6007.2  too dry: small, Small
+
+    No interval that was tried is workable.
+    The fruit gets too dry. Try shorter intervals or less heat.
+
+    """
+  expect_nothing_works(given, stdout)
+}
+
 fn refusal(message: Str) -> CommandResult {
   CommandResult { exit_code: 2, stderr: "apricot: {message}\n" }
 }

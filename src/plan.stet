@@ -67,7 +67,14 @@ pub data FruitSize { name: Name, diameter_mm: Positive, share_percent: SomePerce
 
 pub type Sizes = List<FruitSize>
   where it.size <= 12, "can't have more than 12 sizes",
+    has_no_twins(it), "the names must differ",
     fills_a_cart(it), "must have shares that add up to 100"
+
+fn has_no_twins(sizes: [FruitSize]) -> Bool {
+  every at, size in sizes {
+    sizes[..at].all(earlier => unicode.trim(earlier.name) != unicode.trim(size.name))
+  }
+}
 
 // The slack of 0.1 lets three equal shares be written as 33.3. As floats those add up to a hair
 // under 99.9, so a billionth more is allowed for rounding.

@@ -175,7 +175,8 @@ test "numbers that contradict each other are refused" {
 
 // Whether the example is read with these shares, which are in thousandths of a percent.
 fn accepts_shares(thousandths: [Int]) -> Bool {
-  _ = parse(example_with_sizes(thousandths.map(share => ("any", share)))) catch e {
+  sizes = List.filled_by(thousandths.size, at => ("size {at}", thousandths[at]))
+  _ = parse(example_with_sizes(sizes)) catch e {
     expect "{e}" == `"fruit.sizes": must have shares that add up to 100`
     return false
   }
