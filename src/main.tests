@@ -193,6 +193,37 @@ test "sizes are dried apart if the only hot row has one too dry" with scenarios 
   expect_nothing_works(given, stdout)
 }
 
+test "fruit that goes in too dry isn't sent to shorter intervals" with scenarios {
+  var given = plan_at(air: 65.0, fruit_limit: 68.0, from: 1, to: 2, step: 1)
+  given.fruit.start_moisture_percent = 15.0
+  stdout = """
+    Push  Stay    small   medium    large  Peak  Output    Fuel  Fuel  Verdict
+     min     h  % water  % water  % water    °C  kg/day  m3/day  m3/t
+       1   0.2     14.7     14.8     14.8  42.6  430779   508.7   1.2  too dry: small, medium, large
+       2   0.3     14.2     14.4     14.5  49.9  214349   464.3   2.2  too dry: small, medium, large
+
+    No interval that was tried is workable.
+    The fruit goes in drier than the range. Check its starting moisture and the limits.
+
+    """
+  expect_nothing_works(given, stdout)
+}
+
+test "fruit that goes in too hot doesn't call for cooler air" with scenarios {
+  var given = plan_at(air: 30.0, fruit_limit: 40.0, from: 40, to: 40, step: 1)
+  given.outside.celsius = 42.0
+  stdout = """
+    Push  Stay    small   medium    large  Peak  Output    Fuel  Fuel  Verdict
+     min     h  % water  % water  % water    °C  kg/day  m3/day  m3/t
+      40   6.7     40.3     40.8     41.2  42.0   10029     0.0   0.0  too wet: small, medium, large; too hot: small, medium, large
+
+    No interval that was tried is workable.
+    The fruit goes in hotter than its limit. Check the outside temperature and the limits.
+
+    """
+  expect_nothing_works(given, stdout)
+}
+
 test "names may differ by case alone, and an interval may be a week" with scenarios {
   var given = plan_at(air: 65.0, fruit_limit: 68.0, from: 10_080, to: 10_080, step: 1)
   given.tunnel.places = 1
