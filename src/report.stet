@@ -15,7 +15,8 @@ pub fn write(plan: Plan, trials: [Trial], chosen: Trial?) -> Text {
 }
 
 // The report is the table, a blank line, and then either the shortest interval that meets the
-// limits, or if there's none, a line that says so and any advice.
+// limits, or if there's none, a line that says so and any advice. If the fruit goes in too hot or
+// too dry, the packer is told that and nothing else, whatever the rows show.
 pub spec fn is_truthful(report: [u8], plan: Plan, trials: [Trial]) -> Bool {
   top = comparison(plan, trials).bytes + "\n"
   report.starts_with(top) and is_true_ending(report[top.size..], plan, trials)
@@ -26,6 +27,14 @@ spec fn is_true_ending(ending: [u8], plan: Plan, trials: [Trial]) -> Bool {
     any best in trials {
       verdict.is_shortest_workable(plan.limits, trials, best) and recommends(ending, best)
     }
+  } else if plan.outside.celsius > plan.limits.max_fruit_celsius {
+    ending
+      == "No interval that was tried is workable.\n"
+        + "The fruit goes in hotter than its limit. Check the outside temperature and the limits.\n"
+  } else if plan.fruit.start_moisture_percent < plan.limits.min_moisture_percent {
+    ending
+      == "No interval that was tried is workable.\n"
+        + "The fruit goes in drier than the range. Check its starting moisture and the limits.\n"
   } else if advice.suggest(plan.limits, trials) is some(found) {
     ending == "No interval that was tried is workable.\n" + found.sentence().bytes + "\n"
   } else {
