@@ -4,9 +4,6 @@
 1. Should a peak that's a millionth of a degree over the limit pass? It doesn't. If the limit is the
    burner's own temperature, fruit that stays until it stops drying (100 hours in the example, with no
    reuse) can read "too hot" from rounding alone. That errs on the safe side.
-2. Should the advice say so when no setting can help? Fruit that goes in drier than the range gets
-   "Try shorter intervals", even at 1 minute. Outside air that's above the fruit's limit gets the usual
-   advice too, though the fruit goes in too hot.
 
 ## Rules that must always hold
 1. Carts leave in the order that they went in.
@@ -20,6 +17,8 @@
    dry.
 9. No plan is simulated that's beyond the limits in README.md on places, sizes, minutes and intervals.
 10. No plan is simulated that has two sizes of one name.
+11. When nothing works and the fruit goes in too hot or too dry, the advice says that, and never to
+    change the interval or the heat.
 
 ## Other rules
 The owner has settled these five:
@@ -53,7 +52,13 @@ The rest:
   200 tunnels' worth, the row says "never settled", shows the last cart, and isn't recommended.
 - A plan so extreme that rounding upsets the balance of water or heat is refused as bad input. That
   can begin at around ten billion m³ of air an hour for each kg on a cart.
-- When no interval is workable, the advice is cooler air if any row that settled has some size too hot
-  and none too dry, whether or not one is still too wet. That comes before any other advice. A row
-  that's too hot and has a size too dry doesn't call for it, since a shorter interval may work.
-- There's no advice if no row settled, or if the fruit goes from too wet to too dry in one minute.
+- When no interval is workable, the advice is the first of these that applies:
+  1. That the fruit goes in too hot, if the outside temperature is above `max_fruit_celsius`.
+  2. That it goes in too dry, if its starting moisture is below `min_moisture_percent`.
+  3. Cooler air, if any row that settled has some size too hot and none too dry, whether or not one is
+     still too wet. A row that's too hot and has a size too dry doesn't call for it, since a shorter
+     interval may work.
+  4. Whatever else the rows that settled point to. There's no advice if none settled, or if the fruit
+     goes from too wet to too dry in one minute.
+- The first two depend on the plan alone, so they're given even if no row settled. Such a plan is still
+  simulated, and if an interval works, it's recommended with no advice.

@@ -27,7 +27,7 @@ Each cart loses 87.50 kg of water, and the air carries off 87.50 kg.
 
 The figures are for steady running, round the clock. Peak is the hottest that any fruit gets, output
 is dried fruit, and `m3/t` is fuel for a tonne of it. If no interval works, it usually suggests what
-to try.
+to try, or says that the fruit is already too hot or too dry as it goes in.
 
 It exits with 0 if it recommends an interval, 1 if none works, 2 for bad input, and 3 if it can't
 write the report. Give `-` in place of the file to read standard input.
@@ -92,9 +92,13 @@ The burner's fumes stay out of the air.
   "workable" exactly when the row meets the limits, "never settled" if it didn't settle, and otherwise
   names just the sizes that are too wet, too dry or too hot. The proof stops at the cells. Lining them
   up, rounding the numbers and the other columns are only tested.
-- The printed advice is cooler air exactly when nothing works and a row that settled has some size too
-  hot and none too dry. It never says "more heat" or "longer" if a row that settled is too hot, and
-  never to look between two intervals if the shorter is too hot with no size too dry.
+- If nothing works and the outside air is above the fruit's limit, the only advice is that the fruit
+  goes in too hot. Failing that, if it starts below the moisture range, the only advice is that it
+  goes in too dry. Neither is said of any other plan.
+- For any other plan, the advice is cooler air exactly when nothing works and a row that settled has
+  some size too hot and none too dry.
+- The advice never says "more heat" or "longer" if a row that settled is too hot, and never to look
+  between two intervals if the shorter is too hot with no size too dry.
 - Other advice is only given if the rows show its reason, such as a wet row and a longer, dry one to
   look between. That it's given whenever they do, and which comes first, are only tested.
 - Shares whose sum is from 99.9 to 100.1 pass the test of their total, and none do that are a

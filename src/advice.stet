@@ -1,17 +1,36 @@
 // Says what to try next, when no interval was workable.
-import ./plan { Limits, Minutes }
+import ./plan { Limits, Minutes, Plan }
 import ./trial { Trial }
 import ./verdict { Fault, has_fault }
 
 pub type Advice =
+  | goes_in_too_hot
+  | goes_in_too_dry
   | cool_the_air
   | try_between(Minutes, Minutes)
   | sort_the_sizes
   | try_longer
   | try_shorter
 
+// Trouble that's there before the fruit goes in comes first, since the rows would only mislead.
+pub fn suggest(plan: Plan, trials: [Trial]) -> Advice? {
+  spec is_hot = plan.outside.celsius > plan.limits.max_fruit_celsius
+  spec is_dry = plan.fruit.start_moisture_percent < plan.limits.min_moisture_percent
+  claim (result == :goes_in_too_hot) == is_hot
+  claim (result == :goes_in_too_dry) == (is_dry and not is_hot)
+  claim if not is_hot and not is_dry { result == from_trials(plan.limits, trials) }
+
+  if plan.outside.celsius > plan.limits.max_fruit_celsius {
+    :goes_in_too_hot
+  } else if plan.fruit.start_moisture_percent < plan.limits.min_moisture_percent {
+    :goes_in_too_dry
+  } else {
+    from_trials(plan.limits, trials)
+  }
+}
+
 // The trials come shortest first. Returns none if they point nowhere.
-pub fn suggest(limits: Limits, trials: [Trial]) -> Advice? {
+fn from_trials(limits: Limits, trials: [Trial]) -> Advice? {
   claim (result == :cool_the_air) == any trial in trials { calls_for_cooler_air(limits, trial) }
 
   // The packer is never told to add heat or time when fruit is already too hot.
@@ -111,6 +130,7 @@ spec fn calls_for_cooler_air(limits: Limits, trial: Trial) -> Bool {
 spec fn adds_heat_or_time(advice: Advice) -> Bool {
   match advice {
     :try_longer => true
+    :goes_in_too_hot | :goes_in_too_dry => false
     :cool_the_air | :try_between(_, _) | :sort_the_sizes | :try_shorter => false
   }
 }
@@ -120,6 +140,8 @@ fn shows(limits: Limits, trial: Trial, fault: Fault) -> Bool {
 }
 
 pub fn Advice.sentence(self) -> Text {
+  claim (self == :goes_in_too_hot) == result.contains("goes in hotter")
+  claim (self == :goes_in_too_dry) == result.contains("goes in drier")
   claim (self == :cool_the_air) == result.ends_with("Try cooler air.")
   claim (self == :sort_the_sizes) == result.contains("Dry them apart")
   claim (self == :try_shorter) == result.contains("shorter intervals")
@@ -131,6 +153,10 @@ pub fn Advice.sentence(self) -> Text {
   }
 
   match self {
+    :goes_in_too_hot =>
+      "The fruit goes in hotter than its limit. Check the outside temperature and the limits."
+    :goes_in_too_dry =>
+      "The fruit goes in drier than the range. Check its starting moisture and the limits."
     :cool_the_air => "The fruit overheats by the time it's dry. Try cooler air."
     :try_between(shorter, longer) => "Try smaller steps between {shorter} and {longer} minutes."
     :sort_the_sizes =>

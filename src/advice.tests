@@ -1,6 +1,7 @@
+import ./plan { Celsius, PartialPercent }
 import ./samples { example_plan, made_up_trial }
 
-fn advice_for(trials: [Trial]) -> Advice? { suggest(example_plan().limits, trials) }
+fn advice_for(trials: [Trial]) -> Advice? { suggest(example_plan(), trials) }
 
 fn wet(minutes: Minutes) -> Trial { made_up_trial(minutes, [24.0, 26.0]) }
 fn dry(minutes: Minutes) -> Trial { made_up_trial(minutes, [17.0, 19.0]) }
@@ -22,4 +23,21 @@ test "a hot row calls for cooler air ahead of an earlier row's advice, unless it
   expect advice_for([uneven, hot]) == :cool_the_air
   expect advice_for([uneven, Trial { ..hot, is_steady: false }]) == :sort_the_sizes
   expect advice_for([wet(30), Trial { ..hot, is_steady: false }]) == :try_longer
+}
+
+// The example's limits are 68 °C and 18%.
+fn going_in_at(celsius: Celsius, moisture_percent: PartialPercent) -> Plan {
+  var changed = example_plan()
+  changed.outside.celsius = celsius
+  changed.fruit.start_moisture_percent = moisture_percent
+  changed
+}
+
+test "fruit that goes in too hot, or else too dry, is named even if no row settled" {
+  trial = each(wet(30), dry(30), made_up_trial(30, [20.0, 22.0], 70.0))
+  trials = [Trial { ..trial, is_steady: each(true, false) }]
+  expect suggest(going_in_at(68.001, 45.0), trials) == :goes_in_too_hot
+  expect suggest(going_in_at(68.001, 17.999), trials) == :goes_in_too_hot
+  expect suggest(going_in_at(68.0, 17.999), trials) == :goes_in_too_dry
+  expect suggest(going_in_at(68.0, 18.0), trials) == advice_for(trials)
 }

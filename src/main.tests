@@ -224,6 +224,57 @@ test "fruit that goes in too hot doesn't call for cooler air" with scenarios {
   expect_nothing_works(given, stdout)
 }
 
+test "fruit that goes in both too hot and too dry is called too hot" with scenarios {
+  var given = plan_at(air: 65.0, fruit_limit: 40.0, from: 30, to: 30, step: 1)
+  given.outside.celsius = 42.0
+  given.fruit.start_moisture_percent = 15.0
+  stdout = """
+    Push  Stay    small   medium    large  Peak  Output    Fuel  Fuel  Verdict
+     min     h  % water  % water  % water    °C  kg/day  m3/day  m3/t
+      30   5.0      7.6      8.2      8.7  64.1   13330   163.8  12.3  too dry: small, medium, large; too hot: small, medium, large
+
+    No interval that was tried is workable.
+    The fruit goes in hotter than its limit. Check the outside temperature and the limits.
+
+    """
+  expect_nothing_works(given, stdout)
+}
+
+test "fruit that goes in just at its limits gets the advice that the rows call for" with scenarios {
+  var given = plan_at(air: 65.0, fruit_limit: 40.0, from: 30, to: 30, step: 1)
+  given.outside.celsius = 40.0
+  given.fruit.start_moisture_percent = 18.0
+  stdout = """
+    Push  Stay    small   medium    large  Peak  Output    Fuel  Fuel  Verdict
+     min     h  % water  % water  % water    °C  kg/day  m3/day  m3/t
+      30   5.0      8.7      9.5     10.2  63.8   13038   190.9  14.6  too dry: small, medium, large; too hot: small, medium, large
+
+    No interval that was tried is workable.
+    The fruit gets too dry. Try shorter intervals or less heat.
+
+    """
+  expect_nothing_works(given, stdout)
+}
+
+test "dry fruit that humid air wets enough is recommended, with no advice" with scenarios {
+  var given = plan_at(air: 20.0, fruit_limit: 68.0, from: 60, to: 60, step: 1)
+  given.outside.relative_humidity_percent = 95.0
+  given.fruit.start_moisture_percent = 17.0
+  stdout = """
+    Push  Stay    small   medium    large  Peak  Output    Fuel  Fuel  Verdict
+     min     h  % water  % water  % water    °C  kg/day  m3/day  m3/t
+      60  10.0     20.0     19.7     19.5  33.2    7446     0.0   0.0  workable
+
+    Recommended: push a cart every 60 minutes.
+    That gives 7446 kg of dried fruit a day, for 0.0 m3 of fuel.
+    Each cart loses -10.26 kg of water, and the air carries off -10.26 kg.
+
+    """
+  with_tool(() => {
+    expect run_command("-", input: json.encode(given)) == CommandResult { stdout }
+  })
+}
+
 test "names may differ by case alone, and an interval may be a week" with scenarios {
   var given = plan_at(air: 65.0, fruit_limit: 68.0, from: 10_080, to: 10_080, step: 1)
   given.tunnel.places = 1

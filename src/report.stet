@@ -35,7 +35,7 @@ spec fn is_true_ending(ending: [u8], plan: Plan, trials: [Trial]) -> Bool {
     ending
       == "No interval that was tried is workable.\n"
         + "The fruit goes in drier than the range. Check its starting moisture and the limits.\n"
-  } else if advice.suggest(plan.limits, trials) is some(found) {
+  } else if advice.suggest(plan, trials) is some(found) {
     ending == "No interval that was tried is workable.\n" + found.sentence().bytes + "\n"
   } else {
     ending == "No interval that was tried is workable.\n"
@@ -172,6 +172,6 @@ fn recommendation(plan: Plan, trial: Trial) -> Text {
 
 fn next_steps(plan: Plan, trials: [Trial]) -> Text {
   var text = "No interval that was tried is workable.\n"
-  if advice.suggest(plan.limits, trials) is some(found) { text.add("{found.sentence()}\n") }
+  if advice.suggest(plan, trials) is some(found) { text.add("{found.sentence()}\n") }
   text
 }
