@@ -1,9 +1,7 @@
 # Notes
 
 ## Open questions about the spec
-1. Should a peak that's a millionth of a degree over the limit pass? It doesn't. If the limit is the
-   burner's own temperature, fruit that stays until it stops drying (100 hours in the example, with no
-   reuse) can read "too hot" from rounding alone. That errs on the safe side.
+None.
 
 ## Rules that must always hold
 1. Carts leave in the order that they went in.
@@ -21,7 +19,7 @@
     change the interval or the heat.
 
 ## Other rules
-The owner has settled these five:
+The owner has settled these:
 - An interval is judged on steady running alone. A tunnel that's still filling has drier air, so its
   first carts leave drier and warmer than later ones.
 - The air runs against the carts by default, so that the hottest air meets the driest fruit. The
@@ -30,6 +28,9 @@ The owner has settled these five:
 - If several intervals work, the shortest wins, since it dries the most carts in a day.
 - The moisture range applies to the mean of each size, as a share of its wet weight. The core of a
   fruit is wetter than that, and its skin drier.
+- A peak that's over the limit by any amount is too hot, even if only by rounding.
+- The error that's left from the time step is acceptable, so long as README.md says to leave a margin.
+- `--help` may exit with 101 if its output is on a full disk.
 
 The rest:
 - The limits are inclusive, and are applied before rounding. So 25.04% is too wet for a limit of 25,

@@ -78,6 +78,9 @@ The burner's fumes stay out of the air.
 
 ## How far to trust it
 **Proved,** for any plan that's accepted, if the command runs to its end:
+- It's within the limits above on places, sizes, minutes and intervals, and no two of its sizes have
+  the same name. No other plan is simulated. That a plan just at a limit is accepted, and what a
+  refusal says, are only tested.
 - Carts leave in the order that they went in, and the tunnel never holds more than the plan's places.
 - The intervals that are simulated are just those that you asked for, once each and in order. Each
   has a result for every size in the plan, and no step of drying lowers a size's peak temperature.
