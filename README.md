@@ -32,8 +32,8 @@ to try, or says that the fruit is already too hot or too dry as it goes in.
 It exits with 0 if it recommends an interval, 1 if none works, 2 for bad input, and 3 if it can't
 write the report. Give `-` in place of the file to read standard input.
 
-The example takes under a second. A tunnel of 100 places, with 10 sizes and 30 intervals, takes about
-45 seconds on four cores. Reusing more than 75% of the air calls for shorter time steps, so a plan
+The example takes under a second. A tunnel of 100 places, with 12 sizes and 100 intervals, takes about
+150 seconds on four cores. Reusing more than 75% of the air calls for shorter time steps, so a plan
 takes up to 2.5 times as long at 90%, and up to 25 times at 99%.
 
 ## The plan

@@ -49,6 +49,17 @@ sed 's/"from_minutes": 6/"from_minutes": 30/' plan.json > too-long.json
 expect_exit 1 "$PROGRAM" - < too-long.json
 expect_text out 'No interval that was tried is workable.'
 
+# The most intervals, up to the longest, and then one more. slow/largest.sh has every limit at once.
+sed -e 's/"places": 30/"places": 1/' \
+  -e 's/6, "to_minutes": 30, "step_minutes": 1/180, "to_minutes": 10080, "step_minutes": 100/' \
+  plan.json > most.json
+expect_exit 0 "$PROGRAM" most.json
+[ "$(grep -c '^ *[0-9]' out)" = 100 ]
+
+sed 's/"from_minutes": 180/"from_minutes": 179/' most.json > too-many.json
+expect_exit 2 "$PROGRAM" too-many.json
+expect_text err 'more than 100 intervals'
+
 # A report that can't be written mustn't pass for an answer.
 expect_exit 3 sh -c '"$PROGRAM" too-long.json > /dev/full'
 expect_text err 'the report is incomplete'
