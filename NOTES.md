@@ -1,7 +1,9 @@
 # Notes
 
 ## Open questions about the spec
-None.
+1. Should the share of air reused have a limit too, such as 99%? Above that, time steps shrink to as
+   little as a second, so a plan within all the limits can still be very slow. The example at 99.999%,
+   with one interval of a week, hadn't finished after 100 seconds.
 
 ## Rules that must always hold
 1. Carts leave in the order that they went in.
