@@ -1,29 +1,37 @@
 # Notes
 
 ## Open questions about the spec
-1. Should the share of air reused have a limit too, such as 99%? Above that, time steps shrink to as
-   little as a second, so a plan within all the limits can still be very slow. The example at 99.999%,
-   with one interval of a week, hadn't finished after 100 seconds.
+None.
 
 ## Rules that must always hold
 1. Carts leave in the order that they went in.
 2. The tunnel never holds more carts than it has places.
 3. An interval is never recommended if any size of fruit leaves too wet or too dry, or gets too hot.
-4. If any interval that was compared works, the shortest such one is recommended.
+4. If any interval that was compared works, the shortest such one is recommended. With `--lot`, the lot
+   runs at that interval and no other, and rule 12 decides whether it's recommended.
 5. The water that the fruit loses is the water that the air gains, within tolerance.
 6. The fuel that's reported pays for all the heat that leaves in the air and the fruit.
 7. The advice is never to add heat or lengthen the interval when a row that settled is too hot.
 8. The advice is never to look between two intervals when the shorter is too hot and has no size too
    dry.
-9. No plan is simulated that's beyond the limits in README.md on places, sizes, minutes and intervals.
+9. No plan is simulated that's beyond the limits in README.md on places, sizes, minutes, intervals and
+   reuse. Nothing is simulated for a lot that's under 1 kg, or fills more than 1000 carts.
 10. No plan is simulated that has two sizes of one name.
 11. When nothing works and the fruit goes in too hot or too dry, the advice says that, and never to
     change the interval or the heat.
+12. A lot is recommended only if every size on every cart leaves within the moisture range without
+    overheating.
+13. Every cart of a lot goes in once and comes out once, in order.
+14. Over a lot, the air gains the water that the fruit loses, and the fuel pays for all the heat.
 
 ## Other rules
 The owner has settled these:
 - An interval is judged on steady running alone. A tunnel that's still filling has drier air, so its
-  first carts leave drier and warmer than later ones.
+  first carts leave drier and warmer than later ones. Only `--lot` judges those carts.
+- Each cart of a lot gets `cart_load_kg`, and the last gets what's left, unless that's under a gram.
+- A lot's cart comes out at the first whole minute at which none of its sizes is too wet and every cart
+  ahead has left, or else after its full stay. Carts leave before one goes in, and the fan and the
+  burner run until the last has left, even while the tunnel is empty.
 - The air runs against the carts by default, so that the hottest air meets the driest fruit. The
   operator can choose the other way.
 - Heat is the temperature that the burner holds, with an optional limit on its power.
@@ -42,8 +50,7 @@ The rest:
 - The shares of the sizes have to add up to 100, give or take 0.1, and are then scaled to fill the cart.
 - Any Unicode space at either end of a size's name is ignored when names are compared, such as a
   no-break space. Spaces inside a name count. Names print as they were written.
-- Temperatures in the plan have to be from 0 to 200 °C, where the formulas for water hold. Less than
-  100% of the air can be reused.
+- Temperatures in the plan have to be from 0 to 200 °C, where the formulas for water hold.
 - An unknown field in the plan is an error, so that a misspelling can't fall back on a default.
 - The burner never cools. Air that's already above the set temperature goes in as it is.
 - Fruit that's cold or very dry takes up water from humid air. That warms it, so its peak can be
