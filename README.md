@@ -64,7 +64,8 @@ A plan may have at most:
 - 100 places;
 - 12 sizes;
 - 10080 minutes (a week) in each of `from_minutes`, `to_minutes` and `step_minutes`;
-- 100 intervals to compare, counting both ends. So 1 to 199 by 2 is accepted, and 1 to 200 by 2 isn't.
+- 100 intervals to compare, counting both ends. So 1 to 199 by 2 is accepted, and 1 to 200 by 2 isn't;
+- 99 in `reused_percent`.
 
 One that's beyond a limit is refused at once, as bad input. So is one in which two sizes have the same
 name, ignoring spaces at either end. "small" and "Small" differ.
@@ -78,8 +79,8 @@ The burner's fumes stay out of the air.
 
 ## How far to trust it
 **Proved,** for any plan that's accepted, if the command runs to its end:
-- It's within the limits above on places, sizes, minutes and intervals, and no two of its sizes have
-  the same name. No other plan is simulated. That a plan just at a limit is accepted, and what a
+- It's within the limits above on places, sizes, minutes, intervals and reuse, and no two of its sizes
+  have the same name. No other plan is simulated. That a plan just at a limit is accepted, and what a
   refusal says, are only tested.
 - Carts leave in the order that they went in, and the tunnel never holds more than the plan's places.
 - The intervals that are simulated are just those that you asked for, once each and in order. Each

@@ -320,6 +320,8 @@ test "a plan that would run away is refused" with scenarios {
     )
     expect run_command("-", input: too_many)
       == refusal(`"intervals": can't have more than 100 intervals to compare, counting both ends`)
+    expect run_changed(`"reused_percent": 75`, `"reused_percent": 99.5`)
+      == refusal(`"air.reused_percent": can't be more than 99`)
   })
 }
 

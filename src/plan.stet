@@ -1,6 +1,6 @@
 // The operator's description of the tunnel and the fruit, as it's read from a JSON file. Ranges are
 // those that physics sets, or within which the formulas for liquid water and moist air hold. The
-// owner has also limited the places, sizes and intervals, so that a slip can't run away.
+// owner has also limited the places, sizes, intervals and reuse, so that a slip can't run away.
 import json { Json }
 import unicode
 import ./air { saturation_kpa }
@@ -38,6 +38,7 @@ pub spec fn Plan.is_within_limits(self) -> Bool {
     and @intervals.from_minutes <= 10_080
     and @intervals.to_minutes <= 10_080
     and @intervals.step_minutes <= 10_080
+    and @air.reused_percent <= 99.0
 }
 
 // Whoever reads a size's name in the report can tell which size is meant.
@@ -97,8 +98,11 @@ pub data Drying {
   oswin_b: Positive,
 }
 
-// Both are by volume, at the fan. If all the air were reused, water would have no way out.
-pub data Airflow { flow_m3_per_hour: Positive, reused_percent: PartialPercent }
+// Both are by volume, at the fan. The more air is reused, the more time steps a simulation takes.
+pub data Airflow {
+  flow_m3_per_hour: Positive,
+  reused_percent: NotNegative where it <= 99.0, "can't be more than 99",
+}
 
 pub data Outside {
   celsius: Celsius,
@@ -153,7 +157,7 @@ pub fn parse(source: [u8]) -> Plan {
   json.decode_strict<Plan>(source, accepts_non_finite: false) catch e { fail with_limit(e) }
 }
 
-// A number that's too long for an Int never reaches its type's `where`, which would give the limit.
+// A number that's too large to read never reaches its type's `where`, which would give the limit.
 fn with_limit(take error: json.Error) -> json.Error {
   if error.reason.unquoted() != "is out of range" { return error }
 
@@ -161,6 +165,7 @@ fn with_limit(take error: json.Error) -> json.Error {
     "tunnel.places" => error.reason = "must be from 1 to 100"
     "intervals.from_minutes" | "intervals.to_minutes" | "intervals.step_minutes" =>
       error.reason = "must be from 1 to 10080"
+    "air.reused_percent" => error.reason = "must be from 0 to 99"
     else => {}
   }
 

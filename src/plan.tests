@@ -44,8 +44,8 @@ test "a number out of range is refused by name" {
   expect complaint(`"places": 10`, `"places": 0`) == `"tunnel.places": must be at least 1`
   expect complaint(`"diameter_mm": 27`, `"diameter_mm": 0`)
     == `"fruit.sizes[1].diameter_mm": must be above 0`
-  expect complaint(`"reused_percent": 75`, `"reused_percent": 100`)
-    == `"air.reused_percent": must be at least 0, and below 100`
+  expect complaint(`"reused_percent": 75`, `"reused_percent": -1`)
+    == `"air.reused_percent": can't be negative`
   expect complaint(`"air_celsius": 65`, `"air_celsius": 650`)
     == `"heat.air_celsius": must be from 0 to 200`
   expect complaint(`"step_minutes": 5`, `"step_minutes": 0`)
@@ -112,6 +112,18 @@ test "a number with too many digits to read is refused with its limit too" {
   )
 
   expect complaint(part, part + "0".repeat(20)) == "\"{field}\": must be from 1 to {limit}"
+}
+
+test "up to 99% of the air may be reused, and more is refused with that limit" {
+  (percent, answer) = each(
+    ("0", "accepted"),
+    ("99", "accepted"),
+    ("99.000001", `"air.reused_percent": can't be more than 99`),
+    ("100", `"air.reused_percent": can't be more than 99`),
+    ("1e999", `"air.reused_percent": must be from 0 to 99`),
+  )
+
+  expect complaint(`"reused_percent": 75`, `"reused_percent": ` + percent) == answer
 }
 
 type Start = Int where 1 <= it <= 1000

@@ -112,7 +112,6 @@ table Reuse | percent: F64 {
   higher    | 95.0
   very_high | 98.0
   highest   | 99.0
-  sealed    | 99.9
 }
 
 // The third cart to leave, and the burner's heat until then. Each interval is run in `parts`, and
@@ -153,7 +152,7 @@ test "the fruit and the fuel hardly depend on the length of a time step" (
 
 test "reuse only shortens the steps above 75%, and never to less than a second" {
   var plan = example_plan()
-  (percent, steps) = each((0.0, 200), (75.0, 200), (87.5, 400), (99.99999999999999, 2400))
+  (percent, steps) = each((0.0, 200), (75.0, 200), (87.5, 400), (99.0, 2400))
   plan.air.reused_percent = percent
   expect steps_between_pushes(plan, 40) == steps
 }
