@@ -1,0 +1,42 @@
+// A lot of fruit: its weight as the operator gives it, and how that's shared out among carts.
+import ./plan { Positive }
+
+const max_carts = 1000
+
+// A remainder under a gram is ignored. As floats, 300.001 less 300 is a hair under a gram, so a
+// millionth of one is allowed for rounding.
+const least_remainder_kg = 0.001 - 1e-9
+
+pub type Weight = F64 where it >= 1.0
+
+// The kg of fruit on each cart as it goes in, from the first cart to the last.
+pub type Loads = List<F64> where 1 <= it.size <= max_carts
+
+pub table Refusal | message: Str {
+  not_a_weight    | "--lot must be a number of at least 1"
+  too_many_carts  | "--lot can't fill more than 1000 carts"
+}
+
+pub fn parse_weight(text: Str) -> Weight {
+  kg = text.parse_float() catch e {
+    if e is :too_large and not text.starts_with("-") { fail Refusal.too_many_carts }
+    fail Refusal.not_a_weight
+  }
+
+  Weight.of(kg) else fail Refusal.not_a_weight
+}
+
+// Each cart gets a full load, and the last gets what's left.
+pub fn split(kg: Weight, cart_load_kg: Positive) -> Loads {
+  claim if succeeds { 1 <= result.size <= 1000 }
+  claim if succeeds {
+    every at in 0..result.size - 1 { identical(result[at], cart_load_kg) }
+  }
+
+  full_carts = (kg / cart_load_kg).to_int(0, max_carts) else fail Refusal.too_many_carts
+  var loads = List.filled(full_carts, F64(cart_load_kg))
+  remainder_kg = kg - F64(full_carts) * cart_load_kg
+  if remainder_kg >= least_remainder_kg { loads.push(remainder_kg) }
+  if loads.size > max_carts { fail Refusal.too_many_carts }
+  loads
+}
