@@ -25,11 +25,11 @@ pub type Batch {
 }
 
 // Fruit goes in evenly moist, and as warm as the outside air.
-pub fn Batch.new(plan: Plan, size: FruitSize) -> Batch {
+pub fn Batch.new(plan: Plan, size: FruitSize, load_kg: F64) -> Batch {
   claim result.is_of(size)
 
   all_shares = plan.fruit.sizes.sum(each => each.share_percent)
-  wet_kg = plan.tunnel.cart_load_kg * size.share_percent / all_shares
+  wet_kg = load_kg * size.share_percent / all_shares
   water_share = plan.fruit.start_moisture_percent / 100.0
   radius_m = size.diameter_mm / 2000.0
   Batch {

@@ -1,6 +1,8 @@
 import ./samples { example_plan }
 
-fn small_fruit(plan: Plan) -> Batch { Batch.new(plan, plan.fruit.sizes[0]) }
+fn small_fruit(plan: Plan) -> Batch {
+  Batch.new(plan, plan.fruit.sizes[0], plan.tunnel.cart_load_kg)
+}
 
 fn heat_kj(batch: Batch) -> F64 {
   (1.5 * batch.dry_kg + 4.186 * batch.water_kg()) * batch.celsius

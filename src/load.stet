@@ -5,10 +5,17 @@ import ./plan { Plan }
 
 pub type Load { pub readonly batches: List<Batch> }  // in the order of the plan's sizes
 
+// A full cart of wet fruit.
 pub fn Load.new(plan: Plan) -> Load {
   claim result.has_sizes_of(plan)
 
-  Load { batches: plan.fruit.sizes.map(size => Batch.new(plan, size)) }
+  Load.weighing(plan, plan.tunnel.cart_load_kg)
+}
+
+pub fn Load.weighing(plan: Plan, kg: F64) -> Load {
+  claim result.has_sizes_of(plan)
+
+  Load { batches: plan.fruit.sizes.map(size => Batch.new(plan, size, kg)) }
 }
 
 // It has a batch of each size in the plan, in the plan's order, and no other.

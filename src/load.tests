@@ -10,6 +10,14 @@ test "a fresh load weighs what the plan says, even if its shares were rounded" {
   expect Load.new(plan).water_kg().is_near(135.0, 1e-9)
 }
 
+test "a part load has the same shares of sizes" {
+  load = Load.weighing(example_plan(), 80.0)
+  for at, kg in [20.0, 40.0, 20.0] {
+    expect load.batches[at].water_kg().is_near(0.45 * kg, 1e-9)
+    expect load.batches[at].dry_kg.is_near(0.55 * kg, 1e-9)
+  }
+}
+
 test "each cart cools and dampens the air for the next, which dries less" {
   plan = example_plan()
   var first = Load.new(plan), second = Load.new(plan), carried_kg = 0.0

@@ -41,13 +41,21 @@ pub fn Track.push(edit self, take load: T) -> Cart<T>? {
   }
 
   var leaving: Cart<T>? = none
-  if @carts.size == @places {
-    leaving = @carts.remove(0)
-    @departed += 1
-  }
+  if @carts.size == @places { leaving = @pull() }
 
   @carts.push(Cart { number: @entered, load })
   @entered += 1
+  leaving
+}
+
+// Takes out the oldest cart, and leaves its place empty.
+pub fn Track.pull(edit self) -> Cart<T> {
+  proved require not @carts.is_empty()
+  claim @places == old @places and @entered == old @entered and @departed == old @departed + 1
+  claim result.number == old @departed and identical([result] + @carts, old @carts)
+
+  leaving = @carts.remove(0)
+  @departed += 1
   leaving
 }
 

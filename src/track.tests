@@ -12,6 +12,16 @@ test "a cart leaves only when the next one needs its place, and in entry order" 
   }
 }
 
+test "pulling takes the oldest cart, and frees a place for the next push" {
+  var track = Track.new<Text>(2)
+  for name in ["a", "b"] { _ = track.push(name) }
+  expect track.pull() == Cart { number: 0, load: "a" }
+  expect track.push("c") is none
+  expect track.pull() == Cart { number: 1, load: "b" }
+  expect track.pull() == Cart { number: 2, load: "c" }
+  expect track.carts.is_empty()
+}
+
 fn visiting_order(start: End) -> Text {
   var track = Track.new<Text>(3), order = ""
   for name in ["a", "b", "c", "d"] { _ = track.push(name) }

@@ -19,11 +19,11 @@ const water_tolerance = 1e-6
 const heat_tolerance = 1e-6
 
 pub type Tunnel {
-  track: Track<Load>,
+  pub readonly track: Track<Load>,
   exhaust: Stream,  // from the last step. Part of it is reused in the next.
 }
 
-// What happened between one push and the next.
+// What happened between one push and the next, or in one minute of a lot.
 pub data Cycle {
   fruit_lost_kg: F64,
   air_gained_kg: F64,
@@ -31,6 +31,10 @@ pub data Cycle {
   heat_kj: F64,    // from the burner
   vented_kj: F64,  // beyond what the outside air brought in
   kept_kj: F64,    // what the fruit and the air in the duct gained
+
+  // The water and the heat in the air that's still in the duct at the end.
+  duct_kg: F64,
+  duct_kj: F64,
 }
 
 // Only numbers too extreme for floats are known to cause this.
@@ -89,12 +93,35 @@ pub fn Tunnel.push(edit self, plan: Plan) -> Cart<Load>? {
   @track.push(Load.new(plan))
 }
 
+// Puts a cart of wet fruit in an empty place, behind any others.
+pub fn Tunnel.put_in(edit self, plan: Plan, load_kg: F64) {
+  proved require @follows(plan) and @track.carts.size < @track.places
+  claim @follows(plan) and @track.departed == (old self).track.departed
+
+  spec wet = Cart { number: (old self).track.entered, load: Load.weighing(plan, load_kg) }
+  claim identical(@track.carts, (old self).track.carts + [wet])
+
+  _ = @track.push(Load.weighing(plan, load_kg))
+}
+
+// Takes out the front cart, without waiting for a push.
+pub fn Tunnel.take_out(edit self) -> Cart<Load> {
+  proved require not @track.carts.is_empty()
+  claim @track.places == (old self).track.places and @track.entered == (old self).track.entered
+  claim identical([result] + @track.carts, (old self).track.carts)
+
+  @track.pull()
+}
+
 fn Tunnel.water_kg(self) -> F64 { @track.carts.sum(cart => cart.load.water_kg()) }
 
-// The heat in the fruit, and in the last step's exhaust, which is still in the duct.
+// The dry air of the last step's exhaust, which is still in the duct.
+fn Tunnel.duct_air_kg(self, step_seconds: F64) -> F64 { @exhaust.kg_per_second * step_seconds }
+
+// The heat in the fruit, and in the duct.
 fn Tunnel.stored_kj(self, step_seconds: F64) -> F64 {
   @track.carts.sum(cart => cart.load.stored_kj())
-    + @exhaust.kg_per_second * step_seconds * @exhaust.air.enthalpy()
+    + @duct_air_kg(step_seconds) * @exhaust.air.enthalpy()
 }
 
 table air_inlet(direction: Direction) -> End {
@@ -133,6 +160,21 @@ pub fn Tunnel.run(edit self, plan: Plan, minutes: Minutes) -> Cycle {
   @run_in_steps(plan, minutes, steps_between_pushes(plan, minutes))
 }
 
+// Runs the fan and the burner for one minute of a lot whose carts go in `interval` minutes apart.
+pub fn Tunnel.run_minute(edit self, plan: Plan, interval: Minutes) -> Cycle {
+  proved require @follows(plan)
+  claim @follows(plan)
+  claim @track.entered == (old self).track.entered
+  claim @track.departed == (old self).track.departed
+
+  // The time steps are no longer than in steady running.
+  claim before Tunnel.run_in_steps(_, _, minutes, steps) {
+    minutes == 1 and steps * interval >= steps_between_pushes(plan, interval)
+  }
+
+  @run_in_steps(plan, minutes: 1, steps: steps_between_pushes(plan, interval).ceil_div(interval))
+}
+
 fn Tunnel.run_in_steps(edit self, plan: Plan, minutes: Minutes, steps: Int) -> Cycle {
   seconds = F64(minutes) * 60.0 / F64(steps)
 
@@ -164,5 +206,7 @@ fn Tunnel.run_in_steps(edit self, plan: Plan, minutes: Minutes, steps: Int) -> C
   is_heat_found = (heat_kj - found_kj).abs() <= heat_tolerance * heat_scale_kj(plan, heat_kj)
   if not is_heat_found { fail HeatUnbalanced { heat_kj, found_kj } }
 
-  Cycle { fruit_lost_kg, air_gained_kg, vented_kg, heat_kj, vented_kj, kept_kj }
+  duct_kg = @duct_air_kg(seconds) * @exhaust.air.humidity
+  duct_kj = @duct_air_kg(seconds) * @exhaust.air.enthalpy()
+  Cycle { fruit_lost_kg, air_gained_kg, vented_kg, heat_kj, vented_kj, kept_kj, duct_kg, duct_kj }
 }

@@ -156,3 +156,42 @@ test "reuse only shortens the steps above 75%, and never to less than a second" 
   plan.air.reused_percent = percent
   expect steps_between_pushes(plan, 40) == steps
 }
+
+test "minute by minute, carts dry as they do between pushes, and empty places make no difference" {
+  var plan = example_plan()
+  plan.tunnel.air_direction = each(:against_carts, :with_carts)
+  var longer = copy plan
+  longer.tunnel.places = 20
+
+  // Both take steps of 12 seconds.
+  var pushed = Tunnel.new(plan), filled = Tunnel.new(longer)
+  for _ in 0..2 {
+    _ = pushed.push(plan)
+    _ = pushed.run(plan, 40)
+    filled.put_in(longer, 300.0)
+    for _ in 0..40 { _ = filled.run_minute(longer, interval: 20) }
+  }
+
+  for cart in pushed.track.carts { expect filled.take_out() == cart }
+}
+
+test "a cart's water and the burner's heat are in the vented air or still in the duct" {
+  plan = example_plan()
+  var tunnel = Tunnel.new(plan)
+  tunnel.put_in(plan, 80.0)
+  start_kj = tunnel.heat_kj()
+  cycle = tunnel.run_minute(plan, interval: 40)
+  load = tunnel.take_out().load
+  expect cycle.duct_kg > 0.5
+  expect (36.0 - load.water_kg()).is_near(cycle.vented_kg + cycle.duct_kg, 1e-9)
+  expect cycle.heat_kj.is_near(cycle.vented_kj + cycle.duct_kj + load.heat_kj() - start_kj, 1e-6)
+}
+
+test "an empty tunnel still burns fuel" {
+  var plan = example_plan()
+  plan.air.reused_percent = 0.0
+  var tunnel = Tunnel.new(plan)
+
+  // A minute's air is 300 m³, or 310.6 kg with its vapor aside, and is warmed by 37 degrees.
+  expect tunnel.run_minute(plan, interval: 40).heat_kj.is_near(310.6 * 1.02 * 37.0, 30.0)
+}
