@@ -23,6 +23,18 @@ pub data Exit { moisture_percent: F64, peak_celsius: F64 }
 // With none, there would be no size at fault, and so the trial would pass for workable.
 pub type Exits = List<Exit> where not it.is_empty()
 
+pub fn exits_of(load: Load) -> Exits {
+  claim result.size == load.batches.size and every at, batch in load.batches {
+    identical(result[at].moisture_percent, batch.moisture_percent())
+      and identical(result[at].peak_celsius, batch.peak_celsius)
+  }
+
+  load.batches.map(batch => Exit {
+    moisture_percent: batch.moisture_percent(),
+    peak_celsius: batch.peak_celsius,
+  })
+}
+
 // The last cart of a run, and the interval that ended as it left.
 pub data Trial {
   minutes: Minutes,
@@ -71,10 +83,7 @@ fn measure(plan: Plan, minutes: Minutes, load: Load, cycle: Cycle) -> Trial {
   trial = Trial {
     minutes,
     is_steady: false,
-    sizes: load.batches.map(batch => Exit {
-      moisture_percent: batch.moisture_percent(),
-      peak_celsius: batch.peak_celsius,
-    }),
+    sizes: exits_of(load),
     dried_kg: load.weight_kg(),
     lost_kg: plan.tunnel.cart_load_kg - load.weight_kg(),
     vented_kg: cycle.vented_kg,

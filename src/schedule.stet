@@ -1,0 +1,170 @@
+// Runs a whole lot, from an empty tunnel to an empty one, and records when each cart comes out.
+import ./air { latent_heat }
+import ./heater
+import ./load { Load }
+import ./lot { Loads }
+import ./plan { Minutes, Plan }
+import ./track { Cart }
+import ./trial { Exits, Overflow, exits_of }
+import ./tunnel { HeatUnbalanced, Tunnel, Unbalanced }
+import ./verdict { has_fault }
+
+// Over the lot, the fruit's loss and the air's gain may differ by this share of its weight.
+const water_tolerance = 1e-6
+
+// The fuel may miss the heat by this share of its own heat plus enough to evaporate the lot.
+const fuel_tolerance = 1e-6
+
+// One cart's time in the tunnel. Minutes are counted from when the first cart goes in.
+pub data Stay {
+  number: Int,  // from 0, in the order of going in
+  load_kg: F64,
+  in_minute: Int,
+  out_minute: Int,
+  sizes: Exits,  // in the order of the plan's sizes
+  dried_kg: F64,
+  carried_off_kj: F64,  // beyond what the fruit came in with
+}
+
+pub type Stays = List<Stay> where not it.is_empty()
+
+pub data Schedule {
+  interval: Minutes,
+  stays: Stays,  // in the order of coming out
+  fuel: F64,
+
+  // Both are what was vented or is still in the duct, beyond what the outside air brought in.
+  air_gained_kg: F64,
+  air_gained_kj: F64,
+}
+
+pub fn Schedule.minutes(self) -> Int { @stays[@stays.size - 1].out_minute }
+pub fn Schedule.load_kg(self) -> F64 { @stays.sum(stay => stay.load_kg) }
+pub fn Schedule.dried_kg(self) -> F64 { @stays.sum(stay => stay.dried_kg) }
+pub fn Schedule.lost_kg(self) -> F64 { @load_kg() - @dried_kg() }
+
+// Rule 13 of NOTES.md, and the times: each of the lot's carts comes out once, in order.
+pub spec fn Schedule.is_of(self, plan: Plan, interval: Minutes, loads: [F64]) -> Bool {
+  @interval == interval and @stays.size == loads.size and are_on_time(@stays, plan, interval, loads)
+}
+
+spec fn are_on_time(stays: [Stay], plan: Plan, interval: Minutes, loads: [F64]) -> Bool {
+  stays.size <= loads.size and every at, stay in stays {
+    stay.number == at
+      and identical(stay.load_kg, loads[at])
+      and stay.sizes.size == plan.fruit.sizes.size
+      and stay.in_minute == at * interval
+      and stay.in_minute < stay.out_minute <= stay.in_minute + plan.tunnel.places * interval
+      and (at == 0 or stays[at - 1].out_minute <= stay.out_minute)
+  }
+}
+
+// Rule 14 of NOTES.md, for the figures that are reported.
+pub spec fn Schedule.is_balanced(self, plan: Plan) -> Bool {
+  paid_kj = @fuel * plan.heat.kwh_per_fuel_unit * plan.heat.efficiency_percent / 100.0 * 3600.0
+  found_kj = @air_gained_kj + @stays.sum(stay => stay.carried_off_kj)
+  paid_kj.is_finite()
+    and (@lost_kg() - @air_gained_kg).abs() <= 1e-6 * @load_kg()
+    and (paid_kj - found_kj).abs() <= 1e-6 * (paid_kj + 2501.0 * @load_kg())
+}
+
+pub fn run(plan: Plan, interval: Minutes, loads: Loads) -> Schedule {
+  claim if succeeds {
+    result.is_of(plan, interval, loads) and result.is_balanced(plan)
+  }
+
+  // The burner runs for each minute until the last cart leaves.
+  claim if succeeds { Tunnel.run_minute.calls.size == result.minutes() }
+  claim before Tunnel.run_minute(_, used, length) { identical(used, plan) and length == interval }
+
+  // The packer is never told to put a cart in when every place is taken.
+  claim if succeeds {
+    every at in plan.tunnel.places..loads.size {
+      result.stays[at - plan.tunnel.places].out_minute <= result.stays[at].in_minute
+    }
+  }
+
+  // Nor to take out fruit that's too wet while it still has time to dry.
+  claim if succeeds {
+    every stay in result.stays {
+      stay.out_minute == stay.in_minute + plan.tunnel.places * interval
+        or every exit in stay.sizes { exit.moisture_percent <= plan.limits.max_moisture_percent }
+    }
+  }
+
+  var tunnel = Tunnel.new(plan), now = 0, in_minutes = List<Int>(), stays = List<Stay>()
+  var heat_kj = 0.0, vented_kg = 0.0, vented_kj = 0.0, duct_kg = 0.0, duct_kj = 0.0
+  while stays.size < loads.size {
+    next = in_minutes.size
+    if next < loads.size and now == next * interval {
+      tunnel.put_in(plan, loads[next])
+      in_minutes.push(now)
+    }
+
+    cycle = tunnel.run_minute(plan, interval)
+    now += 1
+    heat_kj += cycle.heat_kj
+    vented_kg += cycle.vented_kg
+    vented_kj += cycle.vented_kj
+    duct_kg = cycle.duct_kg
+    duct_kj = cycle.duct_kj
+
+    while tunnel.track.carts.first() is some(front)
+        and is_due(plan, interval, front.load, now - in_minutes[front.number]) {
+      cart = tunnel.take_out()
+      stays.push(measure(plan, cart, loads[cart.number], in_minutes[cart.number], now))
+    }
+  }
+
+  schedule = Schedule {
+    interval,
+    stays,
+    fuel: heater.fuel_for(plan.heat, heat_kj),
+    air_gained_kg: vented_kg + duct_kg,
+    air_gained_kj: vented_kj + duct_kj,
+  }
+
+  schedule.check_balances(plan)
+  schedule
+}
+
+// Whether the front cart comes out, after `stayed` minutes inside.
+fn is_due(plan: Plan, interval: Minutes, load: Load, stayed: Int) -> Bool {
+  claim result
+    == (stayed >= plan.tunnel.places * interval or every batch in load.batches {
+      batch.moisture_percent() <= plan.limits.max_moisture_percent
+    })
+
+  stayed >= plan.tunnel.places * interval
+    or not exits_of(load).any(exit => has_fault(plan.limits, exit, :too_wet))
+}
+
+fn measure(plan: Plan, cart: Cart<Load>, load_kg: F64, in_minute: Int, out_minute: Int) -> Stay {
+  Stay {
+    number: cart.number,
+    load_kg,
+    in_minute,
+    out_minute,
+    sizes: exits_of(cart.load),
+    dried_kg: cart.load.weight_kg(),
+    carried_off_kj: cart.load.stored_kj() - Load.weighing(plan, load_kg).stored_kj(),
+  }
+}
+
+// This starts from the fuel that's reported, so it checks the sum that gave that too.
+fn Schedule.check_balances(self, plan: Plan) {
+  claim succeeds == @is_balanced(plan)
+
+  is_water_found = (@lost_kg() - @air_gained_kg).abs() <= water_tolerance * @load_kg()
+  if not is_water_found {
+    fail Unbalanced { fruit_lost_kg: @lost_kg(), air_gained_kg: @air_gained_kg }
+  }
+
+  paid_kj = @fuel * plan.heat.kwh_per_fuel_unit * plan.heat.efficiency_percent / 100.0 * 3600.0
+  if not paid_kj.is_finite() { fail Overflow {} }
+
+  found_kj = @air_gained_kj + @stays.sum(stay => stay.carried_off_kj)
+  scale_kj = paid_kj + latent_heat * @load_kg()
+  is_heat_found = (paid_kj - found_kj).abs() <= fuel_tolerance * scale_kj
+  if not is_heat_found { fail HeatUnbalanced { heat_kj: paid_kj, found_kj } }
+}

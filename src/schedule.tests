@@ -1,0 +1,97 @@
+import ./plan { Direction, FruitSize }
+import ./samples { example_plan, short_plan }
+
+fn times(schedule: Schedule) -> List<(Int, Int)> {
+  schedule.stays.map(stay => (stay.in_minute, stay.out_minute))
+}
+
+test "each cart comes out when its largest size is dry enough" {
+  schedule = run(example_plan(), 40, [300.0, 300.0, 85.0])
+  expect times(schedule) == [(0, 293), (40, 345), (80, 385)]
+  expect schedule.stays.all(stay => 24.9 < stay.sizes[2].moisture_percent <= 25.0)
+  expect schedule.minutes() == 385
+  expect schedule.dried_kg().is_near(486.0, 0.5) and schedule.fuel.is_near(51.6, 0.05)
+}
+
+test "a cart that's still too wet comes out after its full stay, as the next takes its place" {
+  schedule = run(short_plan(), 10, List.filled(5, 300.0))
+  expect times(schedule) == [(0, 30), (10, 40), (20, 50), (30, 60), (40, 70)]
+  expect schedule.stays.all(stay => stay.sizes[0].moisture_percent > 25.0)
+}
+
+test "a cart that's dry enough waits for the one ahead, and they leave in the same minute" {
+  // The air meets the second cart first, and has little to give the first.
+  var plan = example_plan()
+  plan.tunnel.air_direction = :with_carts
+  plan.air.flow_m3_per_hour = 1500.0
+  [first, second] = run(plan, 100, [300.0, 10.0]).stays else panic("there are two carts")
+  expect first.out_minute == second.out_minute < 1000
+  expect first.sizes[2].moisture_percent > 24.9 and second.sizes[2].moisture_percent < 24.0
+}
+
+test "fruit that goes in dry enough stays a minute, and the burner runs on in the empty tunnel" {
+  var plan = example_plan()
+  plan.fruit.start_moisture_percent = 20.0
+  plan.air.reused_percent = 0.0
+  schedule = run(plan, 60, [300.0, 300.0])
+  expect times(schedule) == [(0, 1), (60, 61)]
+  expect schedule.fuel.is_near(61.0 * run(plan, 60, [300.0]).fuel, 1e-9)
+}
+
+test "a lot gets no answer if its water or its fuel is a thousandth out" {
+  plan = short_plan()
+  good = run(plan, 130, [300.0])
+  error = each(0.999, 1.001)
+  expect Schedule { ..good, air_gained_kg: good.air_gained_kg * error }.check_balances(
+    plan
+  ) fails Unbalanced { .. }
+  expect Schedule { ..good, fuel: good.fuel * error }.check_balances(plan) fails HeatUnbalanced {
+    ..,
+  }
+}
+
+test "fuel that's too much to count gives no answer" {
+  var plan = short_plan()
+  plan.heat.kwh_per_fuel_unit = 1e-310
+  expect run(plan, 10, [300.0]) fails Overflow {}
+}
+
+type Few = Int where 1 <= it <= 4
+type Choice = Int where 0 <= it <= 2
+
+test "at any setting, a lot fits in the tunnel, and its water and heat are found in the air" (
+  places: Few,
+  carts: Few,
+  direction: Direction,
+  choices: [Choice; 7],
+) {
+  set_time_limit(120s)
+  var plan = short_plan()
+  plan.tunnel.places = places
+  plan.tunnel.air_direction = direction
+  plan.fruit.sizes = [FruitSize { name: "one", diameter_mm: 27.0, share_percent: 100.0 }]
+  plan.fruit.start_moisture_percent = [0.0, 45.0, 99.0][choices[0]]
+  plan.air.flow_m3_per_hour = [100.0, 6000.0, 1e6][choices[1]]
+  plan.air.reused_percent = [0.0, 75.0, 99.0][choices[2]]
+  plan.heat.air_celsius = [0.0, 65.0, 200.0][choices[3]]
+  plan.outside.relative_humidity_percent = [0.0, 30.0, 100.0][choices[4]]
+  interval = [1, 200, 10_080][choices[5]]
+  loads = List.filled(carts, 300.0) + [[0.001, 85.0, 300.0][choices[6]]]
+
+  schedule = run(plan, interval, loads)
+  expect schedule.stays.map(stay => stay.load_kg) == loads
+  for stay in schedule.stays {
+    inside = schedule.stays.count(other => other.in_minute <= stay.in_minute < other.out_minute)
+    expect 1 <= inside <= places
+    expect -1e-9 <= stay.sizes[0].moisture_percent < 100.0
+  }
+
+  // The dry matter and the moistures give the water that's left, without the carts' own weights.
+  dry_share = 1.0 - plan.fruit.start_moisture_percent / 100.0
+  left_kg = schedule.stays.sum(stay => {
+    stay.load_kg * dry_share / (1.0 - stay.sizes[0].moisture_percent / 100.0)
+  })
+
+  expect schedule.air_gained_kg.is_near(loads.sum() - left_kg, 1e-4)
+  expect schedule.fuel >= 0.0
+}
