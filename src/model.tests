@@ -38,10 +38,10 @@ fn Fruit.moisture(self) -> F64 {
 
 fn Fruit.area(self) -> F64 { @count * 4.0 * pi * @radius * @radius }
 
-fn wet_cart(plan: Plan) -> List<Fruit> {
+fn wet_cart(plan: Plan, load_kg: F64) -> List<Fruit> {
   start = plan.fruit.start_moisture_percent
   plan.fruit.sizes.map(size => {
-    kg = plan.tunnel.cart_load_kg * size.share_percent / 100.0
+    kg = load_kg * size.share_percent / 100.0
     radius = size.diameter_mm / 1000.0 / 2.0
     Fruit {
       count: kg / (plan.fruit.density_kg_per_m3 * 4.0 / 3.0 * pi * radius.powi(3)),
@@ -135,7 +135,8 @@ fn reheat(plan: Plan, edit wind: Wind) -> F64 {
 // Starts with a tunnel full of wet carts, and describes the last of `pushes` to leave.
 pub fn run(plan: Plan, minutes: Int, pushes: Int) -> Answer {
   places = plan.tunnel.places
-  var carts = List.filled_by(places, _ => wet_cart(plan)), leaving = wet_cart(plan), kwh = 0.0
+  wet = wet_cart(plan, plan.tunnel.cart_load_kg)
+  var carts = List.filled(places, wet), leaving = copy wet, kwh = 0.0
   var wind = Wind { celsius: plan.outside.celsius, water: 0.0, kg_per_second: 0.0 }
   for _ in 0..pushes {
     kwh = 0.0
@@ -147,7 +148,7 @@ pub fn run(plan: Plan, minutes: Int, pushes: Int) -> Answer {
       }
     }
 
-    carts.insert(0, wet_cart(plan))
+    carts.insert(0, wet)
     leaving = carts.remove(places)
   }
 
@@ -155,6 +156,44 @@ pub fn run(plan: Plan, minutes: Int, pushes: Int) -> Answer {
     moisture_percent: leaving.map(fruit => 100.0 - 100.0 / (1.0 + fruit.moisture())),
     peak_celsius: leaving.map(fruit => fruit.peak),
     dried_kg: leaving.sum(fruit => fruit.dry_kg * (1.0 + fruit.moisture())),
+    fuel: kwh / plan.heat.kwh_per_fuel_unit * 100.0 / plan.heat.efficiency_percent,
+  }
+}
+
+pub data CartAnswer { out_minute: Int, moisture_percent: List<F64>, peak_celsius: List<F64> }
+pub data LotAnswer { carts: List<CartAnswer>, dried_kg: F64, fuel: F64 }
+
+// Runs a lot. There's no track: a cart is inside from its turn to go in until it has a time out.
+pub fn run_lot(plan: Plan, interval: Int, loads: [F64]) -> LotAnswer {
+  var carts = loads.map(kg => wet_cart(plan, kg)), answers = List<CartAnswer>(), kwh = 0.0
+  var wind = Wind { celsius: plan.outside.celsius, water: 0.0, kg_per_second: 0.0 }
+  var minute = 0
+  while answers.size < carts.size {
+    for _ in 0..30 {
+      kwh += reheat(plan, edit wind) * step_seconds / 3600.0
+      for at in 0..carts.size {
+        number = if plan.tunnel.air_direction == :with_carts { carts.size - 1 - at } else { at }
+        is_inside = number * interval <= minute and number >= answers.size
+        if is_inside { blow(plan, edit carts[number], edit wind) }
+      }
+    }
+
+    minute += 1
+    for number, cart in carts {
+      stayed = minute - number * interval
+      moisture_percent = cart.map(fruit => 100.0 - 100.0 / (1.0 + fruit.moisture()))
+      is_dry = moisture_percent.all(percent => percent <= plan.limits.max_moisture_percent)
+      is_done = (is_dry and stayed >= 1) or stayed == plan.tunnel.places * interval
+      if is_done and number == answers.size {
+        peak_celsius = cart.map(fruit => fruit.peak)
+        answers.push(CartAnswer { out_minute: minute, moisture_percent, peak_celsius })
+      }
+    }
+  }
+
+  LotAnswer {
+    carts: answers,
+    dried_kg: carts.sum(cart => cart.sum(fruit => fruit.dry_kg * (1.0 + fruit.moisture()))),
     fuel: kwh / plan.heat.kwh_per_fuel_unit * 100.0 / plan.heat.efficiency_percent,
   }
 }

@@ -1,3 +1,4 @@
+import ./model
 import ./plan { Direction, FruitSize }
 import ./samples { example_plan, short_plan }
 
@@ -94,4 +95,33 @@ test "at any setting, a lot fits in the tunnel, and its water and heat are found
 
   expect schedule.air_gained_kg.is_near(loads.sum() - left_kg, 1e-4)
   expect schedule.fuel >= 0.0
+}
+
+test "agrees with the plain model" {
+  set_time_limit(120s)
+  var plan = short_plan(), interval: Minutes = 130
+  plan.tunnel.air_direction = each(:against_carts, :with_carts)
+  match each(0..5) {
+    0 => {}
+    1 => plan.heat.max_output_kw = 30.0
+    2 => interval = 90   // Carts have their full stay.
+    3 => interval = 700  // The tunnel stands empty between them, and a time step is a whole minute.
+    else => plan.air.reused_percent = 95.0
+  }
+
+  loads: Loads = [300.0, 300.0, 300.0, 300.0, 85.0]
+  schedule = run(plan, interval, loads)
+  expected = model.run_lot(plan, interval, loads)
+  expect schedule.stays.size == expected.carts.size
+  for number, stay in schedule.stays {
+    cart = expected.carts[number]
+    expect (stay.out_minute - cart.out_minute).abs() <= 2
+    for at, exit in stay.sizes {
+      expect exit.moisture_percent.is_near(cart.moisture_percent[at], 0.1)
+      expect exit.peak_celsius.is_near(cart.peak_celsius[at], 0.1)
+    }
+  }
+
+  expect schedule.dried_kg().is_near(expected.dried_kg, 0.002 * expected.dried_kg)
+  expect schedule.fuel.is_near(expected.fuel, 0.005 * expected.fuel)
 }
