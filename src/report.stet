@@ -2,7 +2,7 @@
 import unicode
 import ./advice
 import ./plan { Plan }
-import ./trial { Exit, Trial }
+import ./trial { Exit, Exits, Trial }
 import ./verdict { Fault }
 
 pub fn write(plan: Plan, trials: [Trial], chosen: Trial?) -> Text {
@@ -80,11 +80,10 @@ fn comparison_row(plan: Plan, trial: Trial) -> List<Text> {
   claim is_row_for(result, plan, trial)
 
   stay_hours = F64(trial.minutes) * F64(plan.tunnel.places) / 60.0
-  hottest = trial.sizes.max_by(exit => exit.peak_celsius) else panic("a plan has at least one size")
   var row: List<Text> = ["{trial.minutes}", stay_hours.to_fixed(1)]
   for exit in trial.sizes { row.push(exit.moisture_percent.to_fixed(1)) }
   row.extend([
-    hottest.peak_celsius.to_fixed(1),
+    peak_celsius(trial.sizes).to_fixed(1),
     trial.dried_kg_per_day().to_fixed(0),
     trial.fuel_per_day().to_fixed(1),
     trial.fuel_per_tonne().to_fixed(1),
@@ -93,32 +92,43 @@ fn comparison_row(plan: Plan, trial: Trial) -> List<Text> {
   row
 }
 
-// Such as "too wet: medium, large; too hot: small".
+fn peak_celsius(sizes: Exits) -> F64 {
+  hottest = sizes.max_by(exit => exit.peak_celsius) else panic("a plan has at least one size")
+  hottest.peak_celsius
+}
+
 fn verdict_words(plan: Plan, trial: Trial) -> Text {
   claim result == true_verdict(plan, trial)
 
   // The packer never reads "workable" beside fruit that isn't, whatever the sizes are called.
   claim (result == "workable") == verdict.meets_limits(plan.limits, trial)
 
-  if verdict.is_workable(plan.limits, trial) { return "workable" }
-  if not trial.is_steady { return "never settled" }
+  if trial.is_steady { cart_words(plan, trial.sizes) } else { "never settled" }
+}
+
+// Such as "too wet: medium, large; too hot: small".
+fn cart_words(plan: Plan, sizes: [Exit]) -> Text {
+  claim result == true_cart_verdict(plan, sizes)
+  claim (result == "workable") == verdict.are_within(plan.limits, sizes)
+
+  if verdict.has_no_fault(plan.limits, sizes) { return "workable" }
 
   var parts = List<Text>()
   for at, fault in Fault.all {
-    invariant parts == complaints(plan, trial, Fault.all[..at])
+    invariant parts == complaints(plan, sizes, Fault.all[..at])
 
-    names = sizes_at_fault(plan, trial, fault)
+    names = sizes_at_fault(plan, sizes, fault)
     if not names.is_empty() { parts.push("{fault.words}: {names.join(", ")}") }
   }
 
   parts.join("; ")
 }
 
-fn sizes_at_fault(plan: Plan, trial: Trial, fault: Fault) -> List<Text> {
-  claim result == names_outside(plan, trial.sizes, fault)
+fn sizes_at_fault(plan: Plan, sizes: [Exit], fault: Fault) -> List<Text> {
+  claim result == names_outside(plan, sizes, fault)
 
   var names = List<Text>()
-  for at, exit in trial.sizes {
+  for at, exit in sizes {
     if verdict.has_fault(plan.limits, exit, fault) { names.push(plan.fruit.sizes[at].name) }
   }
 
@@ -127,21 +137,25 @@ fn sizes_at_fault(plan: Plan, trial: Trial, fault: Fault) -> List<Text> {
 
 // What a row's verdict has to say. None of this is worded from `has_fault` or `Fault.words`.
 spec fn true_verdict(plan: Plan, trial: Trial) -> [u8] {
-  if verdict.meets_limits(plan.limits, trial) { return "workable" }
   if not trial.is_steady { return "never settled" }
-  complaints(plan, trial, [:too_wet, :too_dry, :too_hot]).join("; ")
+  true_cart_verdict(plan, trial.sizes)
 }
 
-spec fn complaints(plan: Plan, trial: Trial, faults: [Fault]) -> [[u8]] {
+spec fn true_cart_verdict(plan: Plan, sizes: [Exit]) -> [u8] {
+  if verdict.are_within(plan.limits, sizes) { return "workable" }
+  complaints(plan, sizes, [:too_wet, :too_dry, :too_hot]).join("; ")
+}
+
+spec fn complaints(plan: Plan, sizes: [Exit], faults: [Fault]) -> [[u8]] {
   fault = faults.last() else return []
-  names = names_outside(plan, trial.sizes, fault)
+  names = names_outside(plan, sizes, fault)
   label = match fault {
     :too_wet => "too wet: "
     :too_dry => "too dry: "
     :too_hot => "too hot: "
   }
 
-  earlier = complaints(plan, trial, faults[..faults.size - 1])
+  earlier = complaints(plan, sizes, faults[..faults.size - 1])
   if names.is_empty() { earlier } else { earlier + [label + names.join(", ")] }
 }
 

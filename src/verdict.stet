@@ -20,13 +20,22 @@ pub fn has_fault(limits: Limits, exit: Exit, fault: Fault) -> Bool {
 pub fn is_workable(limits: Limits, trial: Trial) -> Bool {
   claim result == meets_limits(limits, trial)
 
-  trial.is_steady
-    and trial.sizes.all(exit => Fault.all.all(fault => not has_fault(limits, exit, fault)))
+  trial.is_steady and has_no_fault(limits, trial.sizes)
+}
+
+pub fn has_no_fault(limits: Limits, sizes: [Exit]) -> Bool {
+  claim result == are_within(limits, sizes)
+
+  sizes.all(exit => Fault.all.all(fault => not has_fault(limits, exit, fault)))
 }
 
 // The spec's rule, in its own words.
 pub spec fn meets_limits(limits: Limits, trial: Trial) -> Bool {
-  trial.is_steady and every exit in trial.sizes {
+  trial.is_steady and are_within(limits, trial.sizes)
+}
+
+pub spec fn are_within(limits: Limits, sizes: [Exit]) -> Bool {
+  every exit in sizes {
     limits.min_moisture_percent <= exit.moisture_percent <= limits.max_moisture_percent
       and exit.peak_celsius <= limits.max_fruit_celsius
   }
