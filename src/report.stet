@@ -1,7 +1,10 @@
 // Words the comparison for the operator.
+part lot_report
+
 import unicode
 import ./advice
 import ./plan { Plan }
+import ./schedule { Schedule, Stay }
 import ./trial { Exit, Exits, Trial }
 import ./verdict { Fault }
 

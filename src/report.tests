@@ -1,4 +1,5 @@
 import ./samples { example_plan, made_up_trial }
+import ./plan { Minutes }
 import ./trial { Exit }
 
 test "each row names the sizes that are at fault" {
@@ -132,4 +133,81 @@ test "the advice agrees with what the table says is too hot" (rows: List<Row>) {
   if not hot_rows.is_empty() {
     expect not report.contains("more heat") and not report.contains("longer")
   }
+}
+
+// Carts go in as the interval says, and each stays for 245 minutes.
+fn made_up_schedule(interval: Minutes, carts: [Exits]) -> Schedule {
+  stays = List.filled_by(carts.size, number => Stay {
+    number,
+    load_kg: 300.0,
+    in_minute: number * interval,
+    out_minute: number * interval + 245,
+    sizes: carts[number],
+    dried_kg: 200.0,
+    carried_off_kj: 0.0,
+  })
+
+  Schedule { interval, stays, fuel: 12.34, air_gained_kg: 101.0, air_gained_kj: 0.0 }
+}
+
+fn exits(moistures: [F64], peak: F64 = 60.0) -> Exits { made_up_trial(1, moistures, peak).sizes }
+
+test "each cart's row names the sizes at fault, and hours go on past 24" {
+  var plan = example_plan()
+  plan.heat.fuel_unit = "kg"
+  trials = [made_up_trial(700, [20.0, 20.0, 20.0])]
+  schedule = made_up_schedule(700, [
+    exits([18.0, 20.0, 25.0], 68.0),
+    exits([20.0, 22.0, 25.04]),
+    exits([17.0, 20.0, 26.0], 70.0),
+  ])
+
+  expect write_lot(plan, trials, schedule) == comparison(plan, trials) + """
+
+    Cart   Load     In    Out    small   medium    large  Peak  Verdict
+             kg   h:mm   h:mm  % water  % water  % water    °C
+       1  300.0   0:00   4:05     18.0     20.0     25.0  68.0  workable
+       2  300.0  11:40  15:45     20.0     22.0     25.0  60.0  too wet: large
+       3  300.0  23:20  27:25     17.0     20.0     26.0  70.0  too wet: large; too dry: small; too hot: small, medium, large
+
+    This lot is not workable. Carts outside the limits: 2 of 3.
+    The lot takes 27 h 25 min, and gives 600 kg of dried fruit for 12.3 kg of fuel.
+    The fruit loses 300 kg of water, and the air gains 101 kg.
+    Some carts overheat. Try cooler air.
+
+    """
+}
+
+test "a lot's interval is worded as in the comparison" {
+  (interval, words) = each((1, "1 minute"), (1200, "1,200 minutes"))
+  expect lot_ending(example_plan(), made_up_schedule(interval, [exits([20.0, 20.0, 20.0])]))
+    .starts_with("Recommended: push a cart every {words}, and take each out at its time.\n")
+}
+
+expect [whole(-0.3), whole(0.3), whole(-10.26)] == ["0", "0", "-10"]
+
+type CartRows = List<Row> where not it.is_empty()
+
+test "a lot is recommended just if every cart's printed figures meet the limits" (
+  rows: CartRows,
+  workable_carts: u8,
+) {
+  // Few generated carts are workable, so the first ones are made so.
+  var carts = trials_for(rows).map(trial => trial.sizes)
+  for at in 0..min(Int(workable_carts), carts.size) { carts[at] = exits([18.0, 21.0, 25.0], 68.0) }
+
+  report = write_lot(example_plan(), [], made_up_schedule(40, carts))
+  lines = report.lines()
+  var outside = 0, overheats = false
+  for line in lines[5..5 + carts.size] {
+    is_hot = figure(line, 7) > 68.0
+    fits = [4, 5, 6].all(column => 18.0 <= figure(line, column) <= 25.0) and not is_hot
+    expect line.ends_with("  workable") == fits
+    if not fits { outside += 1 }
+    overheats = overheats or is_hot
+  }
+
+  expect report.contains("Recommended") == (outside == 0)
+  expect report.contains("outside the limits: {outside} of {carts.size}.\n") == (outside > 0)
+  expect report.ends_with("Some carts overheat. Try cooler air.\n") == overheats
 }

@@ -3,7 +3,7 @@ import ./air { latent_heat }
 import ./heater
 import ./load { Load }
 import ./lot { Loads }
-import ./plan { Minutes, Plan }
+import ./plan { Limits, Minutes, Plan }
 import ./track { Cart }
 import ./trial { Exits, Overflow, exits_of }
 import ./tunnel { HeatUnbalanced, Tunnel, Unbalanced }
@@ -42,6 +42,19 @@ pub fn Schedule.minutes(self) -> Int { @stays[@stays.size - 1].out_minute }
 pub fn Schedule.load_kg(self) -> F64 { @stays.sum(stay => stay.load_kg) }
 pub fn Schedule.dried_kg(self) -> F64 { @stays.sum(stay => stay.dried_kg) }
 pub fn Schedule.lost_kg(self) -> F64 { @load_kg() - @dried_kg() }
+
+// The lot is recommended only if this is 0.
+pub fn Schedule.carts_outside(self, limits: Limits) -> Int {
+  claim result == @stays.count(stay => not verdict.are_within(limits, stay.sizes))
+  claim (result == 0) == @meets_limits(limits)
+
+  @stays.count(stay => not verdict.has_no_fault(limits, stay.sizes))
+}
+
+// Rule 12 of NOTES.md.
+pub spec fn Schedule.meets_limits(self, limits: Limits) -> Bool {
+  every stay in @stays { verdict.are_within(limits, stay.sizes) }
+}
 
 // Rule 13 of NOTES.md, and the times: each of the lot's carts comes out once, in order.
 pub spec fn Schedule.is_of(self, plan: Plan, interval: Minutes, loads: [F64]) -> Bool {
