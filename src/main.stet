@@ -1,47 +1,64 @@
 import cli
 import io
 import system
+import ./lot { Weight }
 import ./plan { Plan }
 import ./report
+import ./schedule
 import ./trial
 import ./verdict
 
-const no_workable_interval: u8 = 1
+const not_recommended: u8 = 1
 const bad_input: u8 = 2
 const output_lost: u8 = 3
 
 // Compares push intervals for an apricot drying tunnel, and recommends the shortest that works.
-// Exits with 1 if none of them does.
+// Exits with 1 if none of them does, or if a cart of the lot would leave outside the limits.
 data Options {
   // a JSON file that describes the tunnel and the fruit, or - for standard input
   plan: cli.FileOrDash,
+
+  // schedule a lot that weighs KG as it goes in (at least 1, and at most 1000 carts)
+  lot: Text?,
 }
 
-Options is cli.Cli { plan as "PLAN" }
+Options is cli.Cli { plan as "PLAN", lot as "--lot KG" }
 
 fn stop(exit_code: u8, message: Str) -> u8 {
   io.report(exit_code, "apricot: {system.unquoted_line(message)}")
 }
 
 fn main() -> u8 {
-  claim never uses Stdout except [cli.read, cli.report, compare]
-  claim compare.calls.size <= 1
+  claim never uses Stdout except [cli.read, cli.report, compare, schedule_lot]
+  claim compare.calls.size + schedule_lot.calls.size <= 1
   claim before compare(tried) {
     last plan.parse(_) returned given and identical(tried, given)
   }
 
-  claim after plan.parse(_) returned _ { compare called }
+  claim before schedule_lot(tried, kg) {
+    (last plan.parse(_) returned given and identical(tried, given))
+      and (last lot.parse_weight(_) returned asked and identical(kg, asked))
+  }
+
+  claim before compare { lot.parse_weight never called }
+  claim after plan.parse(_) returned _ { compare called or schedule_lot called }
   claim every compare(_) returned code { result == code }
+  claim every schedule_lot(_, _) returned code { result == code }
 
   // Without a report there's no 0 or 1, except after `--help`.
-  claim compare called or cli.report called or result == 2
+  claim compare called or schedule_lot called or cli.report called or result == 2
 
   options = cli.read<Options>("apricot") catch e { return cli.report(e) }
+  var lot_kg: Weight? = none
+  if options.lot is some(text) {
+    lot_kg = lot.parse_weight(text) catch e { return stop(bad_input, e.message) }
+  }
+
   given = plan.parse(io.reader_or_stdin(options.plan.path()).read_all()) catch e {
     return stop(bad_input, "{e}")
   }
 
-  compare(given)
+  if lot_kg is some(kg) { schedule_lot(given, kg) } else { compare(given) }
 }
 
 // Simulates the plan, prints the report, and returns the exit code.
@@ -62,9 +79,62 @@ fn compare(given: Plan) -> u8 {
   trials = trial.run_all(given) catch e { return stop(bad_input, "{e}") }
 
   chosen = verdict.recommend(given.limits, trials)
-  io.write_stdout(report.write(given, trials, chosen)) catch e {
-    return stop(output_lost, "the report is incomplete: {e}")
+  print_report(report.write(given, trials, chosen), is_recommended: chosen is not none)
+}
+
+// The same, and if an interval works, runs a lot of `kg` at the shortest such one.
+fn schedule_lot(given: Plan, kg: Weight) -> u8 {
+  claim result <= 3
+  claim (result == 2) == (lot.split failed _ or trial.run_all failed _ or schedule.run failed _)
+  claim (result == 3) == (io.write_stdout failed _)
+  claim if result == 2 { io.printed() == "" }
+
+  // Nothing is simulated for a lot that's refused.
+  claim before trial.run_all(tried) { lot.split returned _ and identical(tried, given) }
+
+  // This lot runs, at the shortest workable interval and no other.
+  claim schedule.run.calls.size <= 1
+  claim before lot.split(weight, full_kg) {
+    identical(weight, kg) and identical(full_kg, given.tunnel.cart_load_kg)
   }
 
-  if chosen is none { no_workable_interval } else { 0 }
+  claim before schedule.run(tried, interval, loads) {
+    identical(tried, given)
+      and (last lot.split returned shared and identical(loads, shared))
+      and last trial.run_all returned trials
+      and any best in trials {
+        verdict.is_shortest_workable(given.limits, trials, best) and best.minutes == interval
+      }
+  }
+
+  claim if result <= 1 {
+    any trial.run_all returned trials {
+      io.printed() is some(out)
+        and if trials.any(each => verdict.meets_limits(given.limits, each)) {
+          any schedule.run returned ran {
+            (result == 0) == ran.meets_limits(given.limits)
+              and report.is_truthful_of_lot(out, given, trials, ran)
+          }
+        } else {
+          result == 1 and report.is_truthful(out, given, trials)
+        }
+    }
+  }
+
+  loads = lot.split(kg, given.tunnel.cart_load_kg) catch e { return stop(bad_input, e.message) }
+  trials = trial.run_all(given) catch e { return stop(bad_input, "{e}") }
+
+  chosen = verdict.recommend(given.limits, trials)
+    else return print_report(report.write(given, trials, none), is_recommended: false)
+
+  ran = schedule.run(given, chosen.minutes, loads) catch e { return stop(bad_input, "{e}") }
+  is_recommended = ran.carts_outside(given.limits) == 0
+  print_report(report.write_lot(given, trials, ran), is_recommended)
+}
+
+// Returns the exit code.
+fn print_report(text: Str, is_recommended: Bool) -> u8 {
+  io.write_stdout(text) catch e { return stop(output_lost, "the report is incomplete: {e}") }
+
+  if is_recommended { 0 } else { not_recommended }
 }

@@ -1,7 +1,7 @@
 // These tests run the real main on a simulated machine.
 import json
 import server/scenarios { CommandResult, run_command, start_command }
-import ./plan { Celsius, FruitSize, Intervals, Minutes, Plan, Sizes }
+import ./plan { Airflow, Celsius, FruitSize, Intervals, Minutes, Plan, Sizes }
 import ./samples { example, example_plan, example_with }
 
 const intervals = `"from_minutes": 30, "to_minutes": 60`
@@ -294,6 +294,169 @@ test "names may differ by case alone, and an interval may be a week" with scenar
   expect_nothing_works(given, stdout)
 }
 
+fn expect_lot(kg: Str, given: Plan, exit_code: u8, stdout: Str) {
+  with_tool(() => {
+    scenarios.write_file("plan.json", json.encode(given))
+    expect run_command("--lot {kg} plan.json") == CommandResult { exit_code, stdout }
+  })
+}
+
+const two_sizes: Sizes = [
+  FruitSize { name: "small", diameter_mm: 24.0, share_percent: 40.0 },
+  FruitSize { name: "large", diameter_mm: 28.0, share_percent: 60.0 },
+]
+
+test "a lot gets a row for each cart, and its hours and fuel" with scenarios {
+  set_time_limit(120s)
+  given = plan_at(air: 65.0, fruit_limit: 68.0, from: 35, to: 45, step: 5)
+  stdout = """
+    Push  Stay    small   medium    large  Peak  Output    Fuel  Fuel  Verdict
+     min     h  % water  % water  % water    °C  kg/day  m3/day  m3/t
+      35   5.8     22.1     24.7     26.9  61.5    9009   367.3  40.8  too wet: large
+      40   6.7     19.6     22.4     24.8  62.1    7650   353.2  46.2  workable
+      45   7.5     17.4     20.4     22.8  62.5    6624   340.4  51.4  too dry: small
+
+    Cart   Load    In   Out    small   medium    large  Peak  Verdict
+             kg  h:mm  h:mm  % water  % water  % water    °C
+       1  300.0  0:00  4:53     19.7     22.6     25.0  61.7  workable
+       2  300.0  0:40  5:45     19.7     22.6     25.0  61.6  workable
+       3   85.0  1:20  6:25     19.7     22.6     25.0  61.9  workable
+
+    Recommended: push a cart every 40 minutes, and take each out at its time.
+    The lot takes 6 h 25 min, and gives 486 kg of dried fruit for 51.6 m3 of fuel.
+    The fruit loses 199 kg of water, and the air gains 199 kg.
+
+    """
+  expect_lot("685", given, exit_code: 0, stdout)
+}
+
+test "a lot with more carts than places runs at the shortest workable interval" with scenarios {
+  set_time_limit(120s)
+  var given = plan_at(air: 62.0, fruit_limit: 68.0, from: 110, to: 140, step: 15)
+  given.tunnel.places = 3
+  given.fruit.sizes = two_sizes
+  given.air = Airflow { flow_m3_per_hour: 6200.0, reused_percent: 60.0 }
+  stdout = """
+    Push  Stay    small    large  Peak  Output    Fuel  Fuel  Verdict
+     min     h  % water  % water    °C  kg/day  m3/day  m3/t
+     110   5.5     22.7     26.1  57.3    2871   128.5  44.8  too wet: large
+     125   6.3     20.6     24.2  58.0    2462   124.9  50.7  workable
+     140   7.0     18.6     22.5  58.5    2148   121.7  56.7  workable
+
+    Cart   Load    In    Out    small    large  Peak  Verdict
+             kg  h:mm   h:mm  % water  % water    °C
+       1  300.0  0:00   5:14     21.4     25.0  57.8  workable
+       2  300.0  2:05   7:41     21.4     25.0  57.8  workable
+       3  300.0  4:10   9:55     21.4     25.0  57.7  workable
+       4  300.0  6:15  11:59     21.4     25.0  57.6  workable
+       5  300.0  8:20  14:01     21.4     25.0  57.5  workable
+
+    Recommended: push a cart every 125 minutes, and take each out at its time.
+    The lot takes 14 h 1 min, and gives 1080 kg of dried fruit for 64.5 m3 of fuel.
+    The fruit loses 420 kg of water, and the air gains 420 kg.
+
+    """
+  expect_lot("1500", given, exit_code: 0, stdout)
+}
+
+test "several carts of a lot may leave in one minute" with scenarios {
+  set_time_limit(120s)
+  var given = plan_at(air: 80.0, fruit_limit: 85.0, from: 46, to: 46, step: 1)
+  given.tunnel.places = 20
+  given.tunnel.air_direction = :with_carts
+  given.fruit.sizes = [FruitSize { name: "small", diameter_mm: 24.0, share_percent: 100.0 }]
+  given.drying.activation_kj_per_mol = 45.0
+  given.air = Airflow { flow_m3_per_hour: 5600.0, reused_percent: 0.0 }
+  stdout = """
+    Push  Stay    small  Peak  Output    Fuel  Fuel  Verdict
+     min     h  % water    °C  kg/day  m3/day  m3/t
+      46  15.3     24.5  56.5    6844   251.0  36.7  workable
+
+    Cart   Load    In   Out    small  Peak  Verdict
+             kg  h:mm  h:mm  % water    °C
+       1  300.0  0:00  3:38     25.0  63.5  workable
+       2  300.0  0:46  3:38     24.0  68.8  workable
+       3   40.0  1:32  3:38     24.8  72.0  workable
+
+    Recommended: push a cart every 46 minutes, and take each out at its time.
+    The lot takes 3 h 38 min, and gives 466 kg of dried fruit for 38.0 m3 of fuel.
+    The fruit loses 174 kg of water, and the air gains 174 kg.
+
+    """
+  expect_lot("640", given, exit_code: 0, stdout)
+}
+
+test "a lot's fuel includes the time that the tunnel stands empty" with scenarios {
+  set_time_limit(120s)
+  var given = plan_at(air: 63.0, fruit_limit: 68.0, from: 420, to: 420, step: 1)
+  given.tunnel.places = 1
+  given.fruit.sizes = two_sizes
+  given.limits.min_moisture_percent = 15.0
+  given.air = Airflow { flow_m3_per_hour: 2100.0, reused_percent: 70.0 }
+  stdout = """
+    Push  Stay    small    large  Peak  Output    Fuel  Fuel  Verdict
+     min     h  % water  % water    °C  kg/day  m3/day  m3/t
+     420   7.0     20.9     24.6  55.5     736    36.9  50.1  workable
+
+    Cart   Load    In    Out    small    large  Peak  Verdict
+             kg  h:mm   h:mm  % water  % water    °C
+       1  300.0  0:00   6:50     21.3     25.0  55.3  workable
+       2  150.5  7:00  12:25     21.4     25.0  57.7  workable
+
+    Recommended: push a cart every 420 minutes, and take each out at its time.
+    The lot takes 12 h 25 min, and gives 324 kg of dried fruit for 17.6 m3 of fuel.
+    The fruit loses 126 kg of water, and the air gains 126 kg.
+
+    """
+  expect_lot("450.5", given, exit_code: 0, stdout)
+}
+
+test "a lot whose last cart overheats isn't recommended, though its interval works" with scenarios {
+  set_time_limit(120s)
+  var given = plan_at(air: 68.0, fruit_limit: 60.0, from: 80, to: 120, step: 20)
+  given.tunnel.places = 4
+  given.tunnel.air_direction = :with_carts
+  given.fruit.sizes = [FruitSize { name: "medium", diameter_mm: 27.0, share_percent: 100.0 }]
+  given.air = Airflow { flow_m3_per_hour: 5400.0, reused_percent: 50.0 }
+  stdout = """
+    Push  Stay   medium  Peak  Output    Fuel  Fuel  Verdict
+     min     h  % water    °C  kg/day  m3/day  m3/t
+      80   5.3     28.5  53.2    4153   146.7  35.3  too wet: medium
+     100   6.7     25.2  55.2    3177   142.0  44.7  too wet: medium
+     120   8.0     22.2  56.7    2546   138.1  54.2  workable
+
+    Cart   Load    In    Out   medium  Peak  Verdict
+             kg  h:mm   h:mm  % water    °C
+       1  300.0  0:00   5:51     25.0  56.6  workable
+       2  300.0  2:00   7:52     25.0  56.6  workable
+       3  300.0  4:00   9:07     25.0  57.0  workable
+       4  300.0  6:00  10:10     25.0  61.6  too hot: medium
+
+    This lot is not workable. Carts outside the limits: 1 of 4.
+    The lot takes 10 h 10 min, and gives 880 kg of dried fruit for 53.3 m3 of fuel.
+    The fruit loses 320 kg of water, and the air gains 320 kg.
+    Some carts overheat. Try cooler air.
+
+    """
+  expect_lot("1200", given, exit_code: 1, stdout)
+}
+
+test "if no interval works, a lot gets the usual report" with scenarios {
+  set_time_limit(120s)
+  given = plan_at(air: 65.0, fruit_limit: 68.0, from: 30, to: 35, step: 5)
+  stdout = """
+    Push  Stay    small   medium    large  Peak  Output    Fuel  Fuel  Verdict
+     min     h  % water  % water  % water    °C  kg/day  m3/day  m3/t
+      30   5.0     24.9     27.3     29.2  60.7   10879   382.5  35.2  too wet: medium, large
+      35   5.8     22.1     24.7     26.9  61.5    9009   367.3  40.8  too wet: large
+
+    No interval that was tried is workable.
+    The fruit stays too wet. Try longer intervals, more heat or more fresh air.
+
+    """
+  expect_lot("5000", given, exit_code: 1, stdout)
+}
+
 fn refusal(message: Str) -> CommandResult {
   CommandResult { exit_code: 2, stderr: "apricot: {message}\n" }
 }
@@ -322,6 +485,28 @@ test "a plan that would run away is refused" with scenarios {
       == refusal(`"intervals": can't have more than 100 intervals to compare, counting both ends`)
     expect run_changed(`"reused_percent": 75`, `"reused_percent": 99.5`)
       == refusal(`"air.reused_percent": can't be more than 99`)
+  })
+}
+
+test "a lot that's too large, or isn't a weight, is refused" with scenarios {
+  with_tool(() => {
+    scenarios.write_file("plan.json", example)
+    for kg in ["300001", "1e300", "1e999"] {
+      expect run_command("--lot {kg} plan.json") == refusal("--lot can't fill more than 1000 carts")
+    }
+
+    for kg in ["0.5", "0", "-5", "five", "nan", "inf"] {
+      expect run_command("--lot {kg} plan.json") == refusal("--lot must be a number of at least 1")
+    }
+
+    for arguments in ["plan.json --lot", "--lot= plan.json"] {
+      result = run_command(arguments)
+      expect result.exit_code == 2 and result.stdout == "" and result.stderr.contains("--lot")
+    }
+
+    // If it's given twice, the last counts.
+    expect run_command("--lot 5 --lot 0 plan.json")
+      == refusal("--lot must be a number of at least 1")
   })
 }
 

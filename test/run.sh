@@ -60,8 +60,20 @@ sed 's/"from_minutes": 180/"from_minutes": 179/' most.json > too-many.json
 expect_exit 2 "$PROGRAM" too-many.json
 expect_text err 'more than 100 intervals'
 
+# The most carts, and then a gram more. slow/largest.sh has them in the longest tunnel.
+sed 's/6, "to_minutes": 30/14, "to_minutes": 14/' plan.json > lot.json
+expect_exit 0 "$PROGRAM" --lot 300000 lot.json
+expect_text out 'Recommended: push a cart every 14 minutes, and take each out at its time.'
+expect_text out '1000  300.0  233:06'
+[ "$(grep -c ':[0-9][0-9] .* workable$' out)" = 1000 ]
+
+expect_exit 2 "$PROGRAM" --lot 300000.001 lot.json
+expect_text err "--lot can't fill more than 1000 carts"
+
 # A report that can't be written mustn't pass for an answer.
 expect_exit 3 sh -c '"$PROGRAM" too-long.json > /dev/full'
+expect_text err 'the report is incomplete'
+expect_exit 3 sh -c '"$PROGRAM" --lot 500 lot.json > /dev/full'
 expect_text err 'the report is incomplete'
 
 expect_exit 2 "$PROGRAM" missing
@@ -69,3 +81,4 @@ expect_text err 'no such file or folder'
 
 expect_exit 0 "$PROGRAM" --help
 expect_text out usage
+expect_text out '--lot KG'
