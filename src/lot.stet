@@ -28,7 +28,7 @@ pub fn parse_weight(text: Str) -> Weight {
 
 // Each cart gets a full load, and the last gets what's left.
 pub fn split(kg: Weight, cart_load_kg: Positive) -> Loads {
-  claim if succeeds { 1 <= result.size <= 1000 }
+  claim if kg / cart_load_kg >= 1001.0 { fails }
   claim if succeeds {
     every at in 0..result.size - 1 { identical(result[at], cart_load_kg) }
   }

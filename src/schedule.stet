@@ -6,7 +6,7 @@ import ./lot { Loads }
 import ./plan { Limits, Minutes, Plan }
 import ./track { Cart }
 import ./trial { Exits, Overflow, exits_of }
-import ./tunnel { HeatUnbalanced, Tunnel, Unbalanced }
+import ./tunnel { Cycle, HeatUnbalanced, Tunnel, Unbalanced }
 import ./verdict { has_fault }
 
 // Over the lot, the fruit's loss and the air's gain may differ by this share of its weight.
@@ -72,6 +72,13 @@ spec fn are_on_time(stays: [Stay], plan: Plan, interval: Minutes, loads: [F64]) 
   }
 }
 
+spec fn none_left_early(stays: [Stay], plan: Plan, interval: Minutes) -> Bool {
+  every stay in stays {
+    stay.out_minute == stay.in_minute + plan.tunnel.places * interval
+      or every exit in stay.sizes { exit.moisture_percent <= plan.limits.max_moisture_percent }
+  }
+}
+
 // Rule 14 of NOTES.md, for the figures that are reported.
 pub spec fn Schedule.is_balanced(self, plan: Plan) -> Bool {
   paid_kj = @fuel * plan.heat.kwh_per_fuel_unit * plan.heat.efficiency_percent / 100.0 * 3600.0
@@ -98,40 +105,29 @@ pub fn run(plan: Plan, interval: Minutes, loads: Loads) -> Schedule {
   }
 
   // Nor to take out fruit that's too wet while it still has time to dry.
-  claim if succeeds {
-    every stay in result.stays {
-      stay.out_minute == stay.in_minute + plan.tunnel.places * interval
-        or every exit in stay.sizes { exit.moisture_percent <= plan.limits.max_moisture_percent }
-    }
-  }
+  claim if succeeds { none_left_early(result.stays, plan, interval) }
 
-  var tunnel = Tunnel.new(plan), now = 0, in_minutes = List<Int>(), stays = List<Stay>()
+  var line = Line { tunnel: Tunnel.new(plan) }
   var heat_kj = 0.0, vented_kg = 0.0, vented_kj = 0.0, duct_kg = 0.0, duct_kj = 0.0
-  while stays.size < loads.size {
-    next = in_minutes.size
-    if next < loads.size and now == next * interval {
-      tunnel.put_in(plan, loads[next])
-      in_minutes.push(now)
-    }
+  while line.stays.size < loads.size {
+    invariant line.is_sound(plan, interval, loads)
+    invariant line.stays.size == loads.size or line.has_time_left(plan, interval)
+    invariant Tunnel.run_minute.calls.size == line.now
+    invariant if line.stays.size == loads.size { line.stays[loads.size - 1].out_minute == line.now }
 
-    cycle = tunnel.run_minute(plan, interval)
-    now += 1
+    cycle = line.advance(plan, interval, loads)
     heat_kj += cycle.heat_kj
     vented_kg += cycle.vented_kg
     vented_kj += cycle.vented_kj
     duct_kg = cycle.duct_kg
     duct_kj = cycle.duct_kj
 
-    while tunnel.track.carts.first() is some(front)
-        and is_due(plan, interval, front.load, now - in_minutes[front.number]) {
-      cart = tunnel.take_out()
-      stays.push(measure(plan, cart, loads[cart.number], in_minutes[cart.number], now))
-    }
+    line.take_out_due(plan, interval, loads)
   }
 
   schedule = Schedule {
     interval,
-    stays,
+    stays: line.stays,
     fuel: heater.fuel_for(plan.heat, heat_kj),
     air_gained_kg: vented_kg + duct_kg,
     air_gained_kj: vented_kj + duct_kj,
@@ -139,6 +135,77 @@ pub fn run(plan: Plan, interval: Minutes, loads: Loads) -> Schedule {
 
   schedule.check_balances(plan)
   schedule
+}
+
+// A lot that's part of the way through the tunnel.
+type Line {
+  tunnel: Tunnel,
+  now: Int = 0,
+  in_minutes: List<Int> = [],  // of the carts that have gone in
+  stays: List<Stay> = [],      // of those that have come out
+}
+
+// So far each cart has gone in and come out at its time, and none is overdue.
+spec fn Line.is_sound(self, plan: Plan, interval: Minutes, loads: [F64]) -> Bool {
+  (entered, departed) = (@tunnel.track.entered, @tunnel.track.departed)
+  @tunnel.follows(plan)
+    and @in_minutes.size == entered <= loads.size
+    and @stays.size == departed
+    and (every at, minute in @in_minutes { minute == at * interval and minute < @now })
+    and (entered == loads.size or @now <= entered * interval)
+    and @now <= (departed + plan.tunnel.places) * interval
+    and are_on_time(@stays, plan, interval, loads)
+    and none_left_early(@stays, plan, interval)
+    and every stay in @stays { stay.out_minute <= @now }
+}
+
+// The next cart to come out hasn't had its full stay. That's why there's a place for the next one
+// in.
+spec fn Line.has_time_left(self, plan: Plan, interval: Minutes) -> Bool {
+  @now < (@stays.size + plan.tunnel.places) * interval
+}
+
+// Puts the next cart in if it's time, and runs for a minute.
+fn Line.advance(edit self, plan: Plan, interval: Minutes, loads: [F64]) -> Cycle {
+  proved require @is_sound(plan, interval, loads) and @has_time_left(plan, interval)
+  claim if succeeds {
+    @is_sound(plan, interval, loads) and @now == old @now + 1 and identical(@stays, old @stays)
+  }
+
+  claim if succeeds { Tunnel.run_minute.calls.size == 1 }
+  claim before Tunnel.run_minute(_, used, length) { identical(used, plan) and length == interval }
+
+  next = @in_minutes.size
+  if next < loads.size and @now == next * interval {
+    @tunnel.put_in(plan, loads[next])
+    @in_minutes.push(@now)
+  }
+
+  @now += 1
+  @tunnel.run_minute(plan, interval)
+}
+
+fn Line.take_out_due(edit self, plan: Plan, interval: Minutes, loads: [F64]) {
+  proved require @is_sound(plan, interval, loads)
+  claim @is_sound(plan, interval, loads) and @now == old @now
+  claim @stays.size == loads.size or @has_time_left(plan, interval)
+  claim if @stays.size > old @stays.size { @stays[@stays.size - 1].out_minute == @now }
+
+  // No cart is kept in that could come out.
+  claim if @tunnel.track.carts.first() is some(front) {
+    not is_due(plan, interval, front.load, @now - @in_minutes[front.number])
+  }
+
+  while @tunnel.track.carts.first() is some(front) {
+    invariant @is_sound(plan, interval, loads) and @now == old @now
+    invariant if @stays.size > old @stays.size { @stays[@stays.size - 1].out_minute == @now }
+
+    in_minute = @in_minutes[front.number]
+    if not is_due(plan, interval, front.load, @now - in_minute) { break }
+
+    cart = @tunnel.take_out()
+    @stays.push(measure(plan, cart, loads[cart.number], in_minute, @now))
+  }
 }
 
 // Whether the front cart comes out, after `stayed` minutes inside.
