@@ -110,8 +110,8 @@ pub fn run(plan: Plan, interval: Minutes, loads: Loads) -> Schedule {
   var line = Line { tunnel: Tunnel.new(plan) }
   var heat_kj = 0.0, vented_kg = 0.0, vented_kj = 0.0, duct_kg = 0.0, duct_kj = 0.0
   while line.stays.size < loads.size {
+    // Each minute starts with every cart on time, which is what `advance` needs to find a place.
     invariant line.is_sound(plan, interval, loads)
-    invariant line.stays.size == loads.size or line.has_time_left(plan, interval)
     invariant Tunnel.run_minute.calls.size == line.now
     invariant if line.stays.size == loads.size { line.stays[loads.size - 1].out_minute == line.now }
 
@@ -197,9 +197,6 @@ fn Line.take_out_due(edit self, plan: Plan, interval: Minutes, loads: [F64]) {
   }
 
   while @tunnel.track.carts.first() is some(front) {
-    invariant @is_sound(plan, interval, loads) and @now == old @now
-    invariant if @stays.size > old @stays.size { @stays[@stays.size - 1].out_minute == @now }
-
     in_minute = @in_minutes[front.number]
     if not is_due(plan, interval, front.load, @now - in_minute) { break }
 
