@@ -1,5 +1,6 @@
 #!/bin/sh
-# Runs the built program, $PROGRAM, on a plan with the most places, sizes and intervals allowed.
+# Runs the built program, $PROGRAM, on a plan with the most places, sizes and intervals allowed,
+# and then on the largest lot in that tunnel.
 # That takes minutes, so it isn't in test/. Run it as: PROGRAM=tmp/main slow/largest.sh
 set -eu
 
@@ -8,7 +9,7 @@ for diameter in 19 20 21 22 23 24 25 26 27 28 29 30; do
   sizes="$sizes${sizes:+,}{\"name\": \"d$diameter\", \"diameter_mm\": $diameter, \"share_percent\": 8.33}"
 done
 
-report=$("$PROGRAM" - <<END
+plan=$(cat <<END
 {
   "tunnel": { "places": 100, "cart_load_kg": 300 },
   "fruit": { "start_moisture_percent": 45, "sizes": [$sizes] },
@@ -25,6 +26,14 @@ report=$("$PROGRAM" - <<END
 END
 )
 
+report=$(echo "$plan" | "$PROGRAM" -)
+
 # It has ten times the example's places and air, so it needs about 4 minutes. 5 is the next one tried.
 echo "$report" | grep -F 'Recommended: push a cart every 5 minutes.'
 [ "$(echo "$report" | grep -c '^ *[0-9]')" = 100 ]
+
+# The comparison takes most of the time, so the lot is given only the interval that won.
+plan=$(echo "$plan" | sed 's/1, "to_minutes": 199/5, "to_minutes": 5/')
+report=$(echo "$plan" | "$PROGRAM" --lot 300000 -)
+echo "$report" | grep -F 'Recommended: push a cart every 5 minutes, and take each out at its time.'
+[ "$(echo "$report" | grep -c ':[0-9][0-9] .* workable$')" = 1000 ]
