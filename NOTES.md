@@ -1,7 +1,10 @@
 # Notes
 
 ## Open questions about the spec
-None.
+1. Should a lot's cart wait if it's too dry? Fruit that goes in below the range can be workable in
+   steady running, if humid air wets it enough. In a lot it isn't too wet, so it comes out after a
+   minute, still too dry, and the lot isn't workable. That follows the ticket. Rule 11 isn't applied
+   there, since an interval works.
 
 ## Rules that must always hold
 1. Carts leave in the order that they went in.
@@ -72,3 +75,6 @@ The rest:
      goes from too wet to too dry in one minute.
 - The first two depend on the plan alone, so they're given even if no row settled. Such a plan is still
   simulated, and if an interval works, it's recommended with no advice.
+- KG is written as a decimal number, and may have an exponent, as in `5e3`. If `--lot` is given twice,
+  the last counts. A remainder of just a gram gets a cart, though its load prints as 0.0.
+- A lot's totals are rounded to whole kg, and a small gain of water prints as 0 and not as -0.

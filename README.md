@@ -2,7 +2,8 @@
 
 Simulates carts of apricots moving through a warm air tunnel, where each cart dampens the air for the
 next. It compares push intervals, and recommends the shortest at which every size of fruit leaves
-within your moisture range without overheating.
+within your moisture range without overheating. It can also schedule a whole lot, from an empty tunnel
+to an empty one.
 
 ## Running it
 
@@ -29,12 +30,48 @@ The figures are for steady running, round the clock. Peak is the hottest that an
 is dried fruit, and `m3/t` is fuel for a tonne of it. If no interval works, it usually suggests what
 to try, or says that the fruit is already too hot or too dry as it goes in.
 
-It exits with 0 if it recommends an interval, 1 if none works, 2 for bad input, and 3 if it can't
+It exits with 0 if it makes a recommendation, 1 if it can't, 2 for bad input, and 3 if it can't
 write the report. Give `-` in place of the file to read standard input.
 
 The example takes under a second. A tunnel of 100 places, with 12 sizes and 100 intervals, takes about
 150 seconds on four cores. Reusing more than 75% of the air calls for shorter time steps, so a plan
 takes up to 2.5 times as long at 90%, and up to 25 times at 99%.
+
+## Scheduling a lot
+A tunnel that's filling or emptying dries its carts faster than in steady running. `--lot KG` says when
+to take each one out. KG is the lot's weight as it goes in, a number of at least 1.
+
+    tmp/main --lot 685 examples/malatya.json
+
+The table of intervals is then followed by:
+
+```text
+Cart   Load    In   Out    small   medium    large  Peak  Verdict
+         kg  h:mm  h:mm  % water  % water  % water    °C
+   1  300.0  0:00  4:53     19.7     22.6     25.0  61.7  workable
+   2  300.0  0:40  5:45     19.7     22.6     25.0  61.6  workable
+   3   85.0  1:20  6:25     19.7     22.6     25.0  61.9  workable
+
+Recommended: push a cart every 40 minutes, and take each out at its time.
+The lot takes 6 h 25 min, and gives 486 kg of dried fruit for 51.6 m3 of fuel.
+The fruit loses 199 kg of water, and the air gains 199 kg.
+```
+
+- Each cart gets `cart_load_kg`, and the last gets what's left, with the same shares of sizes. A
+  remainder under a gram is ignored. A lot may fill at most 1000 carts. A larger one, or any other bad
+  KG, is refused at once, as bad input.
+- The lot runs at the shortest workable interval, and no other. If there's none, the report and the
+  exit code are the same as without `--lot`.
+- Cart 1 goes in at 0:00, and another after each interval. Hours go on past 24.
+- Carts are checked at each whole minute, from a minute after they go in. One comes out as soon as none
+  of its sizes is too wet and every cart ahead has left. After its full stay, which is the places times
+  the interval, it comes out even if it's too wet. Within a minute, carts leave before one goes in.
+- The fan and the burner run until the last cart leaves, even while the tunnel is empty.
+- If any cart is outside the limits, the report counts those carts in place of a recommendation, and
+  the exit code is 1. If any is too hot, it suggests cooler air.
+
+A cart comes out with its wettest size just under `max_moisture_percent`, so put any margin in that
+limit. A lot of 1000 carts adds about 5 seconds to the example, or 20 with 100 places and 12 sizes.
 
 ## The plan
 Copy examples/malatya.json and change it. Its constants are plausible but not measured, so fit them
@@ -87,26 +124,43 @@ The burner's fumes stay out of the air.
   has a result for every size in the plan, and no step of drying lowers a size's peak temperature.
 - An interval is called steady only if a whole tunnel's worth of carts left alike, and both of the
   steady balances below were met.
-- Given the simulated figures, the line that begins "Recommended" names the shortest interval at which
-  the tunnel ran steadily and every size left within the moisture range without overheating. If there's
-  none, the report says that in its place. The two lines of figures below it are only tested.
-- The exit code is 0 when such an interval was printed, and 1 when the report says that there's none.
-  It's 2, with no report, if the simulation gave an error, and 3 if the report couldn't be written.
+- Without `--lot`, and given the simulated figures, the line that begins "Recommended" names the
+  shortest interval at which the tunnel ran steadily and every size left within the moisture range
+  without overheating. If there's none, the report says that in its place. The two lines of figures
+  below it are only tested.
+- The exit code is then 0 when such an interval was printed, and 1 when the report says that there's
+  none. It's 2, with no report, if the simulation gave an error, and 3 if the report couldn't be written.
 - Each row has its own interval, each size's moisture in that size's column, and a verdict. That's
   "workable" exactly when the row meets the limits, "never settled" if it didn't settle, and otherwise
   names just the sizes that are too wet, too dry or too hot. The proof stops at the cells. Lining them
   up, rounding the numbers and the other columns are only tested.
-- If nothing works and the outside air is above the fruit's limit, the only advice is that the fruit
+- If no interval works and the outside air is above the fruit's limit, the only advice is that the fruit
   goes in too hot. Failing that, if it starts below the moisture range, the only advice is that it
   goes in too dry. Neither is said of any other plan.
-- For any other plan, the advice is cooler air exactly when nothing works and a row that settled has
-  some size too hot and none too dry.
+- For any other plan in which no interval works, the advice is cooler air exactly when a row that
+  settled has some size too hot and none too dry.
 - The advice never says "more heat" or "longer" if a row that settled is too hot, and never to look
   between two intervals if the shorter is too hot with no size too dry.
 - Other advice is only given if the rows show its reason, such as a wet row and a longer, dry one to
   look between. That it's given whenever they do, and which comes first, are only tested.
 - Shares whose sum is from 99.9 to 100.1 pass the test of their total, and none do that are a
   hundred-millionth further off. That sum is in floats, and its rounding at the edge is only tested.
+
+**Proved of a lot,** likewise:
+- Nothing is simulated until the lot has been shared out among at most 1000 carts, all of them full but
+  the last. The last cart's load, the rule of a gram, and which weights are accepted are only tested.
+- It runs once, at the shortest workable interval, with time steps no longer than that interval's. If
+  there's none, it doesn't run, the report is the usual one, and the exit code is 1.
+- Every cart goes in at its turn and comes out once, in order, from a minute to a full stay later. None
+  goes in until there's a place for it, and none comes out too wet before its full stay is up.
+- After each minute's check, the front cart that's still inside is too wet and has time left. The
+  tunnel runs for just as many minutes as the last cart's time out says.
+- Given the simulated figures, the lot is recommended, with exit code 0, exactly when every size on
+  every cart leaves within the moisture range without overheating. Otherwise the report counts the
+  carts that don't, and the code is 1. It suggests cooler air exactly when some cart is too hot. An
+  error gives 2 and no report, and a report that couldn't be written gives 3.
+- Each cart has a row with its own number, load, times, moistures and verdict. The proof stops at the
+  cells. Writing a time as h:mm, the peak column and the two lines of totals are only tested.
 
 None of that proves that the simulated figures are right. They're checked and tested as follows.
 
@@ -118,6 +172,10 @@ None of that proves that the simulated figures are right. They're checked and te
   to a hundred-thousandth of the load. The fuel that's reported also has to match the heat that the
   vented air and the cart carry off, to a ten-thousandth of the heat scale. A row that says "never
   settled" may miss both.
+- Over a lot, the water that the fruit loses matches what's vented or still in the duct, to a millionth
+  of the lot's weight. The fuel that's reported matches the heat in that air and in the carts that
+  left, to a millionth of the fuel's heat plus enough to evaporate the lot's weight of water. Each
+  minute also has the first check above. If any of them fails, there's an error and no report.
 
 The heat scale is the burner's heat in one interval, plus enough to evaporate a cart's load of water.
 
@@ -126,7 +184,9 @@ The heat scale is the burner's heat in one interval, plus enough to evaporate a 
 - The whole tunnel, against a second simulation that uses other numerical methods. In eleven cases
   they agree to 0.1 points of moisture, 0.1 °C and 0.5% of fuel. Both make the assumptions above, and
   neither has been compared with a real tunnel.
-- That shorter time steps change little, at any share of reuse: in the plans tested, under 0.1 points
+- A lot, against that second simulation. In ten cases they agree as closely, and to 2 minutes in each
+  cart's time out.
+- That shorter time steps change little, up to 99% reuse: in the plans tested, under 0.1 points
   of moisture, 0.5 °C and 0.5% of fuel. That's no bound for other plans. The peak tends to come out
   low, and so does the moisture if nearly all the air is reused, so leave some margin in your limits.
 - That the air reaches every cart, in the plan's direction, and leaves each load on its own cart.
