@@ -153,8 +153,8 @@ The burner's fumes stay out of the air.
   there's none, it doesn't run, the report is the usual one, and the exit code is 1.
 - Every cart goes in at its turn and comes out once, in order, from a minute to a full stay later. None
   goes in until there's a place for it, and none comes out too wet before its full stay is up.
-- After each minute's check, the front cart that's still inside is too wet and has time left. The
-  tunnel runs for just as many minutes as the last cart's time out says.
+- After a check, the front cart that's still inside is too wet and has time left. That there's a check
+  every minute is only tested. The tunnel runs for just as many minutes as the last cart's time out.
 - Given the simulated figures, the lot is recommended, with exit code 0, exactly when every size on
   every cart leaves within the moisture range without overheating. Otherwise the report counts the
   carts that don't, and the code is 1. It suggests cooler air exactly when some cart is too hot. An
