@@ -1,10 +1,12 @@
 # Notes
 
 ## Open questions about the spec
-1. Should a lot's cart wait if it's too dry? Fruit that goes in below the range can be workable in
-   steady running, if humid air wets it enough. In a lot it isn't too wet, so it comes out after a
-   minute, still too dry, and the lot isn't workable. That follows the ticket. Rule 11 isn't applied
-   there, since an interval works.
+1. What should `--start` do when the tunnel is full? The ticket's times can put in more carts than
+   there are places, as they do in the example with `--lot 4400 --start 4`. Rule 2 outranks them, so
+   such a cart waits, and goes in at the minute that a place is free. The carts behind it keep their
+   own turns. Should they be put back too, to stay an interval apart?
+2. Should an N above the tunnel's places be refused? For now it counts as the number of places, for
+   the same reason. That many carts go in at 0:00, and the next one's turn is an interval later.
 
 ## Rules that must always hold
 1. Carts leave in the order that they went in.
@@ -26,6 +28,10 @@
     overheating.
 13. Every cart of a lot goes in once and comes out once, in order.
 14. Over a lot, the air gains the water that the fruit loses, and the fuel pays for all the heat.
+15. Each row of a lot gives the times at which that cart went in and came out in the simulation.
+16. With `--start N`, a lot's first N carts go in at 0:00, and another after each interval, except
+    where that would break rule 2. A cart never goes in before its turn, and only waits for a place.
+17. Nothing is simulated if N isn't a whole number of at least 1, or is given without `--lot`.
 
 ## Other rules
 The owner has settled these:
@@ -35,6 +41,9 @@ The owner has settled these:
 - A lot's cart comes out at the first whole minute at which none of its sizes is too wet and every cart
   ahead has left, or else after its full stay. Carts leave before one goes in, and the fan and the
   burner run until the last has left, even while the tunnel is empty.
+- A lot's cart that's too dry doesn't wait to take up water. So fruit that goes in below the range
+  comes out after a minute, and the lot isn't workable, even if humid air would wet it enough in steady
+  running. Rule 11 isn't applied there, since an interval works.
 - The air runs against the carts by default, so that the hottest air meets the driest fruit. The
   operator can choose the other way.
 - Heat is the temperature that the burner holds, with an optional limit on its power.
@@ -77,4 +86,7 @@ The rest:
   simulated, and if an interval works, it's recommended with no advice.
 - KG is written as a decimal number, and may have an exponent, as in `5e3`. If `--lot` is given twice,
   the last counts. A remainder of just a gram gets a cart, though its load prints as 0.0.
+- N is written in digits, and may have a `+`, so `4.0` and `1e1` are refused. It can be as large as
+  you like. If `--start` is given twice, the last counts. Even `--start 1` is refused without `--lot`.
+- If several carts leave in one minute, as many as were waiting for those places go in together.
 - A lot's totals are rounded to whole kg, and a small gain of water prints as 0 and not as -0.
