@@ -12,6 +12,9 @@ pub type Weight = F64 where it >= 1.0
 // The kg of fruit on each cart as it goes in, from the first cart to the last.
 pub type Loads = List<F64> where 1 <= it.size <= max_carts
 
+// How many carts the operator wants to put in together, as the lot starts.
+pub type Start = Int where it >= 1
+
 pub table Refusal | message: Str {
   not_a_weight    | "--lot must be a number of at least 1"
   too_many_carts  | "--lot can't fill more than 1000 carts"

@@ -160,33 +160,58 @@ pub fn run(plan: Plan, minutes: Int, pushes: Int) -> Answer {
   }
 }
 
-pub data CartAnswer { out_minute: Int, moisture_percent: List<F64>, peak_celsius: List<F64> }
+pub data CartAnswer {
+  in_minute: Int,
+  waited: Bool,
+  out_minute: Int,
+  moisture_percent: List<F64>,
+  peak_celsius: List<F64>,
+}
+
 pub data LotAnswer { carts: List<CartAnswer>, dried_kg: F64, fuel: F64 }
 
-// Runs a lot. There's no track: a cart is inside from its turn to go in until it has a time out.
-pub fn run_lot(plan: Plan, interval: Int, loads: [F64]) -> LotAnswer {
+// Runs a lot. There's no track: a cart is inside once it has a time in, until it has a time out.
+pub fn run_lot(plan: Plan, interval: Int, loads: [F64], start: Int) -> LotAnswer {
   var carts = loads.map(kg => wet_cart(plan, kg)), answers = List<CartAnswer>(), kwh = 0.0
   var wind = Wind { celsius: plan.outside.celsius, water: 0.0, kg_per_second: 0.0 }
+  var turns = List.filled(min(start, plan.tunnel.places), 0), in_minutes = List<Int>()
+  while turns.size < carts.size { turns.push(turns[turns.size - 1] + interval) }
+
   var minute = 0
   while answers.size < carts.size {
+    for number in 0..carts.size {
+      has_place = number - answers.size < plan.tunnel.places
+      if number == in_minutes.size and turns[number] <= minute and has_place {
+        in_minutes.push(minute)
+      }
+    }
+
     for _ in 0..30 {
       kwh += reheat(plan, edit wind) * step_seconds / 3600.0
       for at in 0..carts.size {
         number = if plan.tunnel.air_direction == :with_carts { carts.size - 1 - at } else { at }
-        is_inside = number * interval <= minute and number >= answers.size
+        is_inside = answers.size <= number < in_minutes.size
         if is_inside { blow(plan, edit carts[number], edit wind) }
       }
     }
 
     minute += 1
-    for number, cart in carts {
-      stayed = minute - number * interval
+    for number, in_minute in in_minutes {
+      cart = carts[number]
+      stayed = minute - in_minute
       moisture_percent = cart.map(fruit => 100.0 - 100.0 / (1.0 + fruit.moisture()))
       is_dry = moisture_percent.all(percent => percent <= plan.limits.max_moisture_percent)
       is_done = (is_dry and stayed >= 1) or stayed == plan.tunnel.places * interval
       if is_done and number == answers.size {
         peak_celsius = cart.map(fruit => fruit.peak)
-        answers.push(CartAnswer { out_minute: minute, moisture_percent, peak_celsius })
+        waited = in_minute > turns[number]
+        answers.push(CartAnswer {
+          in_minute,
+          waited,
+          out_minute: minute,
+          moisture_percent,
+          peak_celsius,
+        })
       }
     }
   }

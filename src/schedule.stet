@@ -2,7 +2,7 @@
 import ./air { latent_heat }
 import ./heater
 import ./load { Load }
-import ./lot { Loads }
+import ./lot { Loads, Start }
 import ./plan { Limits, Minutes, Plan }
 import ./track { Cart }
 import ./trial { Exits, Overflow, exits_of }
@@ -57,16 +57,44 @@ pub spec fn Schedule.meets_limits(self, limits: Limits) -> Bool {
 }
 
 // Rule 13 of NOTES.md, and the times: each of the lot's carts comes out once, in order.
-pub spec fn Schedule.is_of(self, plan: Plan, interval: Minutes, loads: [F64]) -> Bool {
-  @interval == interval and @stays.size == loads.size and are_on_time(@stays, plan, interval, loads)
+pub spec fn Schedule.is_of(
+  self,
+  plan: Plan,
+  interval: Minutes,
+  loads: [F64],
+  start: Start,
+) -> Bool {
+  @interval == interval
+    and @stays.size == loads.size
+    and are_on_time(@stays, plan, interval, loads, start)
 }
 
-spec fn are_on_time(stays: [Stay], plan: Plan, interval: Minutes, loads: [F64]) -> Bool {
+// Rule 16 of NOTES.md: a cart goes in at its turn, or else when the cart that had its place leaves.
+spec fn minute_to_go_in(
+  stays: [Stay],
+  plan: Plan,
+  interval: Minutes,
+  start: Start,
+  at: Int,
+) -> Int {
+  places = plan.tunnel.places
+  together = min(start, places)
+  turn = if at < together { 0 } else { (at - together + 1) * interval }
+  if at < places { turn } else { max(turn, stays[at - places].out_minute) }
+}
+
+spec fn are_on_time(
+  stays: [Stay],
+  plan: Plan,
+  interval: Minutes,
+  loads: [F64],
+  start: Start,
+) -> Bool {
   stays.size <= loads.size and every at, stay in stays {
     stay.number == at
       and identical(stay.load_kg, loads[at])
       and stay.sizes.size == plan.fruit.sizes.size
-      and stay.in_minute == at * interval
+      and stay.in_minute == minute_to_go_in(stays, plan, interval, start, at)
       and stay.in_minute < stay.out_minute <= stay.in_minute + plan.tunnel.places * interval
       and (at == 0 or stays[at - 1].out_minute <= stay.out_minute)
   }
@@ -88,9 +116,9 @@ pub spec fn Schedule.is_balanced(self, plan: Plan) -> Bool {
     and (paid_kj - found_kj).abs() <= 1e-6 * (paid_kj + 2501.0 * @load_kg())
 }
 
-pub fn run(plan: Plan, interval: Minutes, loads: Loads) -> Schedule {
+pub fn run(plan: Plan, interval: Minutes, loads: Loads, start: Start = 1) -> Schedule {
   claim if succeeds {
-    result.is_of(plan, interval, loads) and result.is_balanced(plan)
+    result.is_of(plan, interval, loads, start) and result.is_balanced(plan)
   }
 
   // The burner runs for each minute until the last cart leaves.
@@ -107,22 +135,29 @@ pub fn run(plan: Plan, interval: Minutes, loads: Loads) -> Schedule {
   // Nor to take out fruit that's too wet while it still has time to dry.
   claim if succeeds { none_left_early(result.stays, plan, interval) }
 
+  // Starting with more carts never puts a cart in later, and starting with one never makes any
+  // wait.
+  claim if succeeds {
+    every at, stay in result.stays {
+      stay.in_minute <= at * interval and if start == 1 { stay.in_minute == at * interval }
+    }
+  }
+
   var line = Line { tunnel: Tunnel.new(plan) }
   var heat_kj = 0.0, vented_kg = 0.0, vented_kj = 0.0, duct_kg = 0.0, duct_kj = 0.0
   while line.stays.size < loads.size {
-    // Each minute starts with every cart on time, which is what `advance` needs to find a place.
-    invariant line.is_sound(plan, interval, loads)
+    invariant line.is_sound(plan, interval, loads, start)
     invariant Tunnel.run_minute.calls.size == line.now
     invariant if line.stays.size == loads.size { line.stays[loads.size - 1].out_minute == line.now }
 
-    cycle = line.advance(plan, interval, loads)
+    cycle = line.advance(plan, interval, loads, start)
     heat_kj += cycle.heat_kj
     vented_kg += cycle.vented_kg
     vented_kj += cycle.vented_kj
     duct_kg = cycle.duct_kg
     duct_kj = cycle.duct_kj
 
-    line.take_out_due(plan, interval, loads)
+    line.take_out_due(plan, interval, loads, start)
   }
 
   schedule = Schedule {
@@ -146,37 +181,51 @@ type Line {
 }
 
 // So far each cart has gone in and come out at its time, and none is overdue.
-spec fn Line.is_sound(self, plan: Plan, interval: Minutes, loads: [F64]) -> Bool {
+spec fn Line.is_sound(self, plan: Plan, interval: Minutes, loads: [F64], start: Start) -> Bool {
   (entered, departed) = (@tunnel.track.entered, @tunnel.track.departed)
   @tunnel.follows(plan)
     and @in_minutes.size == entered <= loads.size
     and @stays.size == departed
-    and (every at, minute in @in_minutes { minute == at * interval and minute < @now })
-    and (entered == loads.size or @now <= entered * interval)
-    and @now <= (departed + plan.tunnel.places) * interval
-    and are_on_time(@stays, plan, interval, loads)
+    and (every at, minute in @in_minutes {
+      minute == minute_to_go_in(@stays, plan, interval, start, at) and minute <= @now
+    })
+    and (@is_full(plan)
+      or entered == loads.size
+      or @now <= minute_to_go_in(@stays, plan, interval, start, entered))
+    and (every minute in @in_minutes[departed..] { @now <= minute + plan.tunnel.places * interval })
+    and are_on_time(@stays, plan, interval, loads, start)
     and none_left_early(@stays, plan, interval)
     and every stay in @stays { stay.out_minute <= @now }
 }
 
-// The next cart to come out hasn't had its full stay. That's why there's a place for the next one
-// in.
+// No cart that's inside has had its full stay.
 spec fn Line.has_time_left(self, plan: Plan, interval: Minutes) -> Bool {
-  @now < (@stays.size + plan.tunnel.places) * interval
+  every minute in @in_minutes[@stays.size..] { @now < minute + plan.tunnel.places * interval }
 }
 
-// Puts the next cart in if it's time, and runs for a minute.
-fn Line.advance(edit self, plan: Plan, interval: Minutes, loads: [F64]) -> Cycle {
-  proved require @is_sound(plan, interval, loads) and @has_time_left(plan, interval)
+fn Line.is_full(self, plan: Plan) -> Bool { @tunnel.track.carts.size == plan.tunnel.places }
+
+// Puts in any carts that are due, and runs for a minute.
+fn Line.advance(edit self, plan: Plan, interval: Minutes, loads: [F64], start: Start) -> Cycle {
+  proved require @is_sound(plan, interval, loads, start) and @has_time_left(plan, interval)
   claim if succeeds {
-    @is_sound(plan, interval, loads) and @now == old @now + 1 and identical(@stays, old @stays)
+    @is_sound(plan, interval, loads, start)
+      and @now == old @now + 1
+      and identical(@stays, old @stays)
+  }
+
+  claim if succeeds {
+    every minute in @in_minutes { minute < @now }
   }
 
   claim if succeeds { Tunnel.run_minute.calls.size == 1 }
   claim before Tunnel.run_minute(_, used, length) { identical(used, plan) and length == interval }
 
-  next = @in_minutes.size
-  if next < loads.size and @now == next * interval {
+  // A cart whose turn has come waits while every place is taken.
+  while @in_minutes.size < loads.size and not @is_full(plan) {
+    next = @in_minutes.size
+    if @now < turn_minute(plan, interval, start, next) { break }
+
     @tunnel.put_in(plan, loads[next])
     @in_minutes.push(@now)
   }
@@ -185,10 +234,16 @@ fn Line.advance(edit self, plan: Plan, interval: Minutes, loads: [F64]) -> Cycle
   @tunnel.run_minute(plan, interval)
 }
 
-fn Line.take_out_due(edit self, plan: Plan, interval: Minutes, loads: [F64]) {
-  proved require @is_sound(plan, interval, loads)
-  claim @is_sound(plan, interval, loads) and @now == old @now
-  claim @stays.size == loads.size or @has_time_left(plan, interval)
+// The first `start` carts go in together, or as many as fit. One more follows after each interval.
+fn turn_minute(plan: Plan, interval: Minutes, start: Start, number: Int) -> Int {
+  max(number + 1 - min(start, plan.tunnel.places), 0) * interval
+}
+
+fn Line.take_out_due(edit self, plan: Plan, interval: Minutes, loads: [F64], start: Start) {
+  proved require @is_sound(plan, interval, loads, start)
+  proved require every minute in @in_minutes { minute < @now }
+  claim @is_sound(plan, interval, loads, start) and @now == old @now
+  claim @has_time_left(plan, interval)
   claim if @stays.size > old @stays.size { @stays[@stays.size - 1].out_minute == @now }
 
   // No cart is kept in that could come out.

@@ -39,6 +39,28 @@ test "fruit that goes in dry enough stays a minute, and the burner runs on in th
   expect schedule.fuel.is_near(61.0 * run(plan, 60, [300.0]).fuel, 1e-9)
 }
 
+test "the first carts go in together, and one more after each interval" {
+  schedule = run(short_plan(), 200, List.filled(4, 300.0), start: 2)
+  expect schedule.stays.map(stay => stay.in_minute) == [0, 0, 200, 400]
+}
+
+test "a cart waits while the tunnel is full, and its full stay counts from when it goes in" {
+  schedule = run(short_plan(), 10, List.filled(6, 300.0), start: 2)
+  expect times(schedule) == [(0, 30), (0, 30), (10, 40), (30, 60), (30, 60), (40, 70)]
+}
+
+test "no more carts start than the tunnel has places" {
+  schedule = run(short_plan(), 10, List.filled(5, 300.0), start: each(3, 4, Int.max_value()))
+  expect times(schedule) == [(0, 30), (0, 30), (0, 30), (30, 60), (30, 60)]
+}
+
+test "a cart that didn't fit at the start has its turn an interval later, though a place is free" {
+  var plan = short_plan()
+  plan.fruit.start_moisture_percent = 20.0
+  schedule = run(plan, 60, List.filled(5, 300.0), start: 5)
+  expect times(schedule) == [(0, 1), (0, 1), (0, 1), (60, 61), (120, 121)]
+}
+
 test "a lot gets no answer if its water or its fuel is a thousandth out" {
   plan = short_plan()
   good = run(plan, 130, [300.0])
@@ -63,6 +85,7 @@ type Choice = Int where 0 <= it <= 2
 test "at any setting, a lot fits in the tunnel, and its water and heat are found in the air" (
   places: Few,
   carts: Few,
+  start: Few,
   direction: Direction,
   choices: [Choice; 7],
 ) {
@@ -79,7 +102,7 @@ test "at any setting, a lot fits in the tunnel, and its water and heat are found
   interval = [1, 200, 10_080][choices[5]]
   loads = List.filled(carts, 300.0) + [[0.001, 85.0, 300.0][choices[6]]]
 
-  schedule = run(plan, interval, loads)
+  schedule = run(plan, interval, loads, start)
   expect schedule.stays.map(stay => stay.load_kg) == loads
   for stay in schedule.stays {
     inside = schedule.stays.count(other => other.in_minute <= stay.in_minute < other.out_minute)
@@ -109,13 +132,30 @@ test "agrees with the plain model" {
     else => plan.air.reused_percent = 95.0
   }
 
+  expect_as_in_model(plan, interval, start: 1)
+}
+
+test "agrees with the plain model when several carts start together" {
+  set_time_limit(120s)
+  var plan = short_plan()
+  plan.tunnel.air_direction = each(:against_carts, :with_carts)
+
+  // At 130 minutes, carts wait for a place. At 700, the tunnel is empty before the next one's turn.
+  (interval, start) = each((130, 2), (130, 3), (700, 4))
+  expect_as_in_model(plan, interval, start)
+}
+
+fn expect_as_in_model(plan: Plan, interval: Minutes, start: Start) {
   loads: Loads = [300.0, 300.0, 300.0, 300.0, 85.0]
-  schedule = run(plan, interval, loads)
-  expected = model.run_lot(plan, interval, loads)
+  schedule = run(plan, interval, loads, start)
+  expected = model.run_lot(plan, interval, loads, start)
   expect schedule.stays.size == expected.carts.size
   for number, stay in schedule.stays {
     cart = expected.carts[number]
-    expect (stay.out_minute - cart.out_minute).abs() <= 2
+
+    // A cart that waited for a place inherits the error in another's time out, on top of its own.
+    expect (stay.in_minute - cart.in_minute).abs() <= if cart.waited { 2 } else { 0 }
+    expect (stay.out_minute - stay.in_minute - (cart.out_minute - cart.in_minute)).abs() <= 2
     for at, exit in stay.sizes {
       expect exit.moisture_percent.is_near(cart.moisture_percent[at], 0.1)
       expect exit.peak_celsius.is_near(cart.peak_celsius[at], 0.1)
