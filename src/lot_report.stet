@@ -22,7 +22,12 @@ pub spec fn is_truthful_of_lot(
 spec fn is_true_lot_ending(ending: [u8], plan: Plan, schedule: Schedule) -> Bool {
   outside = schedule.stays.count(stay => not verdict.are_within(plan.limits, stay.sizes))
   noun = if schedule.interval == 1 { " minute" } else { " minutes" }
-  first = if schedule.meets_limits(plan.limits) {
+  together = schedule.stays.count(stay => stay.in_minute == 0)
+  first = if schedule.meets_limits(plan.limits) and together > 1 {
+    "Recommended: start with "
+      + signed_decimal(together)
+      + " carts, and put each in and take it out at its time.\n"
+  } else if schedule.meets_limits(plan.limits) {
     "Recommended: push a cart every "
       + decimal_with_commas(schedule.interval)
       + noun
@@ -98,7 +103,10 @@ fn lot_ending(plan: Plan, schedule: Schedule) -> Text {
   claim is_true_lot_ending(result, plan, schedule)
 
   outside = schedule.carts_outside(plan.limits)
-  first = if outside == 0 {
+  together = schedule.stays.count(stay => stay.in_minute == 0)
+  first = if outside == 0 and together > 1 {
+    "Recommended: start with {together} carts, and put each in and take it out at its time.\n"
+  } else if outside == 0 {
     interval = schedule.interval.with_noun("minute", "minutes")
     "Recommended: push a cart every {interval}, and take each out at its time.\n"
   } else {

@@ -184,6 +184,16 @@ test "a lot's interval is worded as in the comparison" {
     .starts_with("Recommended: push a cart every {words}, and take each out at its time.\n")
 }
 
+test "a lot that starts with several carts says how many, if it's workable" {
+  (moisture, first_line) = each(
+    (20.0, "Recommended: start with 2 carts, and put each in and take it out at its time.\n"),
+    (26.0, "This lot is not workable. Carts outside the limits: 3 of 3.\n"),
+  )
+  var schedule = made_up_schedule(40, List.filled(3, exits([20.0, 20.0, moisture])))
+  schedule.stays[1].in_minute = 0
+  expect lot_ending(example_plan(), schedule).starts_with(first_line)
+}
+
 expect [whole(-0.3), whole(0.3), whole(-10.26)] == ["0", "0", "-10"]
 
 type CartRows = List<Row> where not it.is_empty()
