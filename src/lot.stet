@@ -1,4 +1,5 @@
-// A lot of fruit: its weight as the operator gives it, and how that's shared out among carts.
+// A lot of fruit: its weight and its start as the operator gives them, and how it's shared out
+// among carts.
 import ./plan { Positive }
 
 const max_carts = 1000
@@ -18,6 +19,7 @@ pub type Start = Int where it >= 1
 pub table Refusal | message: Str {
   not_a_weight    | "--lot must be a number of at least 1"
   too_many_carts  | "--lot can't fill more than 1000 carts"
+  not_a_start     | "--start must be a whole number of at least 1"
 }
 
 pub fn parse_weight(text: Str) -> Weight {
@@ -27,6 +29,21 @@ pub fn parse_weight(text: Str) -> Weight {
   }
 
   Weight.of(kg) else fail Refusal.not_a_weight
+}
+
+// A number that's too large to read does just what the largest does, since no tunnel holds either.
+pub fn parse_start(text: Str) -> Start {
+  claim succeeds == (parsed_int(text) is some(asked) and asked >= 1)
+  claim if succeeds {
+    parsed_int(text) is some(asked) and result == min(asked, Int.max_value())
+  }
+
+  carts = text.parse_int() catch e {
+    if e is :too_large and not text.starts_with("-") { return Int.max_value() }
+    fail Refusal.not_a_start
+  }
+
+  Start.of(carts) else fail Refusal.not_a_start
 }
 
 // Each cart gets a full load, and the last gets what's left.

@@ -11,6 +11,25 @@ test "a weight that's too large to read is refused for its carts" {
   expect parse_weight("1e999") fails :too_many_carts
 }
 
+expect parse_start("1") == 1
+expect parse_start("+04") == 4
+expect parse_start("99999999999999999999") == Int.max_value()
+
+test "a start has to be a whole number of at least 1" {
+  text = each(
+    "0",
+    "-1",
+    "2.5",
+    "4.0",
+    "1e1",
+    "",
+    "four",
+    "-99999999999999999999",
+    "99999999999999999999.5",
+  )
+  expect parse_start(text) fails :not_a_start
+}
+
 expect split(685.0, 300.0) == [300.0, 300.0, 85.0]
 expect split(600.0, 300.0) == [300.0, 300.0]
 expect split(1.0, 300.0) == [1.0]

@@ -1,7 +1,7 @@
 import cli
 import io
 import system
-import ./lot { Weight }
+import ./lot { Start, Weight }
 import ./plan { Plan }
 import ./report
 import ./schedule
@@ -20,9 +20,12 @@ data Options {
 
   // schedule a lot that weighs KG as it goes in (at least 1, and at most 1000 carts)
   lot: Text?,
+
+  // with --lot, put the first N carts in together, or as many as fit (the default is 1)
+  start: Text?,
 }
 
-Options is cli.Cli { plan as "PLAN", lot as "--lot KG" }
+Options is cli.Cli { plan as "PLAN", lot as "--lot KG", start as "--start N" }
 
 fn stop(exit_code: u8, message: Str) -> u8 {
   io.report(exit_code, "apricot: {system.unquoted_line(message)}")
@@ -35,20 +38,40 @@ fn main() -> u8 {
     last plan.parse(_) returned given and identical(tried, given)
   }
 
-  claim before schedule_lot(tried, kg) {
+  claim before schedule_lot(tried, kg, _) {
     (last plan.parse(_) returned given and identical(tried, given))
       and (last lot.parse_weight(_) returned asked and identical(kg, asked))
   }
 
+  // The options are taken as they were given, and `--start` is never ignored.
+  claim before schedule_lot(_, _, carts) {
+    last cli.read<Options> returned read
+      and if read.start is some(text) {
+        last lot.parse_start(parsed) returned asked and parsed == text and carts == asked
+      } else {
+        carts == 1
+      }
+  }
+
+  claim before compare { last cli.read<Options> returned read and read.start is none }
   claim before compare { lot.parse_weight never called }
   claim after plan.parse(_) returned _ { compare called or schedule_lot called }
   claim every compare(_) returned code { result == code }
-  claim every schedule_lot(_, _) returned code { result == code }
+  claim every schedule_lot(_, _, _) returned code { result == code }
 
   // Without a report there's no 0 or 1, except after `--help`.
   claim compare called or schedule_lot called or cli.report called or result == 2
 
   options = cli.read<Options>("apricot") catch e { return cli.report(e) }
+  var start: Start = 1
+  if options.start is some(text) {
+    if options.lot is none {
+      return stop(bad_input, "--start can only be used with --lot")
+    }
+
+    start = lot.parse_start(text) catch e { return stop(bad_input, e.message) }
+  }
+
   var lot_kg: Weight? = none
   if options.lot is some(text) {
     lot_kg = lot.parse_weight(text) catch e { return stop(bad_input, e.message) }
@@ -58,7 +81,7 @@ fn main() -> u8 {
     return stop(bad_input, "{e}")
   }
 
-  if lot_kg is some(kg) { schedule_lot(given, kg) } else { compare(given) }
+  if lot_kg is some(kg) { schedule_lot(given, kg, start) } else { compare(given) }
 }
 
 // Simulates the plan, prints the report, and returns the exit code.
@@ -83,7 +106,7 @@ fn compare(given: Plan) -> u8 {
 }
 
 // The same, and if an interval works, runs a lot of `kg` at the shortest such one.
-fn schedule_lot(given: Plan, kg: Weight) -> u8 {
+fn schedule_lot(given: Plan, kg: Weight, start: Start) -> u8 {
   claim result <= 3
   claim (result == 2) == (lot.split failed _ or trial.run_all failed _ or schedule.run failed _)
   claim (result == 3) == (io.write_stdout failed _)
@@ -98,8 +121,9 @@ fn schedule_lot(given: Plan, kg: Weight) -> u8 {
     identical(weight, kg) and identical(full_kg, given.tunnel.cart_load_kg)
   }
 
-  claim before schedule.run(tried, interval, loads) {
+  claim before schedule.run(tried, interval, loads, together) {
     identical(tried, given)
+      and together == start
       and (last lot.split returned shared and identical(loads, shared))
       and last trial.run_all returned trials
       and any best in trials {
@@ -127,7 +151,7 @@ fn schedule_lot(given: Plan, kg: Weight) -> u8 {
   chosen = verdict.recommend(given.limits, trials)
     else return print_report(report.write(given, trials, none), is_recommended: false)
 
-  ran = schedule.run(given, chosen.minutes, loads) catch e { return stop(bad_input, "{e}") }
+  ran = schedule.run(given, chosen.minutes, loads, start) catch e { return stop(bad_input, "{e}") }
   is_recommended = ran.carts_outside(given.limits) == 0
   print_report(report.write_lot(given, trials, ran), is_recommended)
 }

@@ -294,10 +294,11 @@ test "names may differ by case alone, and an interval may be a week" with scenar
   expect_nothing_works(given, stdout)
 }
 
-fn expect_lot(kg: Str, given: Plan, exit_code: u8, stdout: Str) {
+// `lot` is the weight, and any options that follow it.
+fn expect_lot(lot: Str, given: Plan, exit_code: u8, stdout: Str) {
   with_tool(() => {
     scenarios.write_file("plan.json", json.encode(given))
-    expect run_command("--lot {kg} plan.json") == CommandResult { exit_code, stdout }
+    expect run_command("--lot {lot} plan.json") == CommandResult { exit_code, stdout }
   })
 }
 
@@ -327,7 +328,7 @@ test "a lot gets a row for each cart, and its hours and fuel" with scenarios {
     The fruit loses 199 kg of water, and the air gains 199 kg.
 
     """
-  expect_lot("685", given, exit_code: 0, stdout)
+  expect_lot(each("685", "685 --start 1"), given, exit_code: 0, stdout)
 }
 
 test "a lot with more carts than places runs at the shortest workable interval" with scenarios {
@@ -408,7 +409,9 @@ test "a lot's fuel includes the time that the tunnel stands empty" with scenario
     The fruit loses 126 kg of water, and the air gains 126 kg.
 
     """
-  expect_lot("450.5", given, exit_code: 0, stdout)
+
+  // Only one cart fits, so a larger start changes nothing.
+  expect_lot(each("450.5", "450.5 --start 2"), given, exit_code: 0, stdout)
 }
 
 test "a lot whose last cart overheats isn't recommended, though its interval works" with scenarios {
@@ -454,7 +457,155 @@ test "if no interval works, a lot gets the usual report" with scenarios {
     The fruit stays too wet. Try longer intervals, more heat or more fresh air.
 
     """
-  expect_lot("5000", given, exit_code: 1, stdout)
+  expect_lot(each("5000", "5000 --start 4"), given, exit_code: 1, stdout)
+}
+
+test "a lot that starts with four carts is done sooner, on less fuel" with scenarios {
+  set_time_limit(120s)
+  given = plan_at(air: 65.0, fruit_limit: 68.0, from: 35, to: 45, step: 5)
+  stdout = """
+    Push  Stay    small   medium    large  Peak  Output    Fuel  Fuel  Verdict
+     min     h  % water  % water  % water    °C  kg/day  m3/day  m3/t
+      35   5.8     22.1     24.7     26.9  61.5    9009   367.3  40.8  too wet: large
+      40   6.7     19.6     22.4     24.8  62.1    7650   353.2  46.2  workable
+      45   7.5     17.4     20.4     22.8  62.5    6624   340.4  51.4  too dry: small
+
+    Cart   Load    In    Out    small   medium    large  Peak  Verdict
+             kg  h:mm   h:mm  % water  % water  % water    °C
+       1  300.0  0:00   5:15     19.8     22.7     25.0  62.0  workable
+       2  300.0  0:00   5:37     19.8     22.7     25.0  61.8  workable
+       3  300.0  0:00   5:58     19.8     22.7     25.0  61.8  workable
+       4  300.0  0:00   6:20     19.8     22.6     25.0  61.7  workable
+       5  300.0  0:40   6:56     19.8     22.6     25.0  61.7  workable
+       6  300.0  1:20   7:34     19.8     22.6     25.0  61.7  workable
+       7  300.0  2:00   8:12     19.8     22.6     25.0  61.7  workable
+       8  300.0  2:40   8:51     19.7     22.6     25.0  61.6  workable
+       9  300.0  3:20   9:29     19.7     22.6     25.0  61.6  workable
+      10  300.0  4:00  10:07     19.7     22.6     25.0  61.6  workable
+
+    Recommended: start with 4 carts, and put each in and take it out at its time.
+    The lot takes 10 h 7 min, and gives 2130 kg of dried fruit for 118.4 m3 of fuel.
+    The fruit loses 870 kg of water, and the air gains 870 kg.
+
+    """
+  expect_lot("3000 --start 4", given, exit_code: 0, stdout)
+}
+
+test "a lot with more carts than places may start with several" with scenarios {
+  set_time_limit(120s)
+  given = plan_at(air: 65.0, fruit_limit: 68.0, from: 35, to: 45, step: 5)
+  stdout = """
+    Push  Stay    small   medium    large  Peak  Output    Fuel  Fuel  Verdict
+     min     h  % water  % water  % water    °C  kg/day  m3/day  m3/t
+      35   5.8     22.1     24.7     26.9  61.5    9009   367.3  40.8  too wet: large
+      40   6.7     19.6     22.4     24.8  62.1    7650   353.2  46.2  workable
+      45   7.5     17.4     20.4     22.8  62.5    6624   340.4  51.4  too dry: small
+
+    Cart   Load    In    Out    small   medium    large  Peak  Verdict
+             kg  h:mm   h:mm  % water  % water  % water    °C
+       1  300.0  0:00   5:14     19.8     22.7     25.0  62.1  workable
+       2  300.0  0:00   5:37     19.9     22.7     25.0  62.1  workable
+       3  300.0  0:00   5:59     19.9     22.7     25.0  62.0  workable
+       4  300.0  0:40   6:42     19.9     22.7     25.0  62.0  workable
+       5  300.0  1:20   7:27     19.9     22.7     25.0  62.1  workable
+       6  300.0  2:00   8:12     19.8     22.6     25.0  62.1  workable
+       7  300.0  2:40   8:54     19.9     22.7     25.0  61.9  workable
+       8  300.0  3:20   9:35     19.8     22.7     25.0  61.8  workable
+       9  300.0  4:00  10:15     19.8     22.6     25.0  61.8  workable
+      10  300.0  4:40  10:54     19.8     22.6     25.0  61.7  workable
+      11  300.0  5:20  11:32     19.8     22.6     25.0  61.7  workable
+      12  300.0  6:00  12:09     19.8     22.6     25.0  61.7  workable
+      13  300.0  6:40  12:47     19.7     22.6     25.0  61.6  workable
+      14  300.0  7:20  13:25     19.7     22.6     25.0  61.6  workable
+      15  200.0  8:00  13:58     19.7     22.6     25.0  61.7  workable
+
+    Recommended: start with 3 carts, and put each in and take it out at its time.
+    The lot takes 13 h 58 min, and gives 3125 kg of dried fruit for 168.4 m3 of fuel.
+    The fruit loses 1275 kg of water, and the air gains 1275 kg.
+
+    """
+  expect_lot("4400 --start 3", given, exit_code: 0, stdout)
+}
+
+test "a lot with fewer carts than the start puts them all in at once" with scenarios {
+  set_time_limit(120s)
+  given = plan_at(air: 65.0, fruit_limit: 68.0, from: 35, to: 45, step: 5)
+  stdout = """
+    Push  Stay    small   medium    large  Peak  Output    Fuel  Fuel  Verdict
+     min     h  % water  % water  % water    °C  kg/day  m3/day  m3/t
+      35   5.8     22.1     24.7     26.9  61.5    9009   367.3  40.8  too wet: large
+      40   6.7     19.6     22.4     24.8  62.1    7650   353.2  46.2  workable
+      45   7.5     17.4     20.4     22.8  62.5    6624   340.4  51.4  too dry: small
+
+    Cart   Load    In   Out    small   medium    large  Peak  Verdict
+             kg  h:mm  h:mm  % water  % water  % water    °C
+       1  300.0  0:00  4:53     19.7     22.6     25.0  61.7  workable
+       2  300.0  0:00  5:14     19.7     22.6     25.0  61.6  workable
+       3   85.0  0:00  5:26     19.7     22.6     25.0  61.8  workable
+
+    Recommended: start with 3 carts, and put each in and take it out at its time.
+    The lot takes 5 h 26 min, and gives 486 kg of dried fruit for 45.7 m3 of fuel.
+    The fruit loses 199 kg of water, and the air gains 199 kg.
+
+    """
+  expect_lot("685 --start 5", given, exit_code: 0, stdout)
+}
+
+test "a start that leaves some carts too wet isn't recommended" with scenarios {
+  set_time_limit(120s)
+  given = plan_at(air: 65.0, fruit_limit: 68.0, from: 35, to: 45, step: 5)
+  stdout = """
+    Push  Stay    small   medium    large  Peak  Output    Fuel  Fuel  Verdict
+     min     h  % water  % water  % water    °C  kg/day  m3/day  m3/t
+      35   5.8     22.1     24.7     26.9  61.5    9009   367.3  40.8  too wet: large
+      40   6.7     19.6     22.4     24.8  62.1    7650   353.2  46.2  workable
+      45   7.5     17.4     20.4     22.8  62.5    6624   340.4  51.4  too dry: small
+
+    Cart   Load    In   Out    small   medium    large  Peak  Verdict
+             kg  h:mm  h:mm  % water  % water  % water    °C
+       1  300.0  0:00  5:08     19.7     22.6     25.0  61.8  workable
+       2  300.0  0:00  5:30     19.7     22.6     25.0  61.7  workable
+       3  300.0  0:00  5:51     19.8     22.6     25.0  61.7  workable
+       4  300.0  0:00  6:12     19.8     22.6     25.0  61.6  workable
+       5  300.0  0:00  6:33     19.8     22.6     25.0  61.6  workable
+       6  300.0  0:00  6:40     20.5     23.3     25.6  61.0  too wet: large
+       7  300.0  0:40  7:20     19.9     22.8     25.1  61.5  too wet: large
+
+    This lot is not workable. Carts outside the limits: 2 of 7.
+    The lot takes 7 h 20 min, and gives 1493 kg of dried fruit for 84.3 m3 of fuel.
+    The fruit loses 607 kg of water, and the air gains 607 kg.
+
+    """
+  expect_lot("2100 --start 6", given, exit_code: 1, stdout)
+}
+
+test "a lot may start with several carts when the air runs with them" with scenarios {
+  set_time_limit(120s)
+  var given = plan_at(air: 68.0, fruit_limit: 68.0, from: 80, to: 120, step: 20)
+  given.tunnel.places = 4
+  given.tunnel.air_direction = :with_carts
+  given.fruit.sizes = [FruitSize { name: "medium", diameter_mm: 27.0, share_percent: 100.0 }]
+  given.air = Airflow { flow_m3_per_hour: 5400.0, reused_percent: 50.0 }
+  stdout = """
+    Push  Stay   medium  Peak  Output    Fuel  Fuel  Verdict
+     min     h  % water    °C  kg/day  m3/day  m3/t
+      80   5.3     28.5  53.2    4153   146.7  35.3  too wet: medium
+     100   6.7     25.2  55.2    3177   142.0  44.7  too wet: medium
+     120   8.0     22.2  56.7    2546   138.1  54.2  workable
+
+    Cart   Load    In   Out   medium  Peak  Verdict
+             kg  h:mm  h:mm  % water    °C
+       1  300.0  0:00  6:43     25.0  53.5  workable
+       2  300.0  0:00  6:43     22.1  56.8  workable
+       3  300.0  2:00  6:43     24.9  59.2  workable
+       4  150.0  4:00  7:50     25.0  62.7  workable
+
+    Recommended: start with 2 carts, and put each in and take it out at its time.
+    The lot takes 7 h 50 min, and gives 761 kg of dried fruit for 43.0 m3 of fuel.
+    The fruit loses 289 kg of water, and the air gains 289 kg.
+
+    """
+  expect_lot("1050 --start 2", given, exit_code: 0, stdout)
 }
 
 fn refusal(message: Str) -> CommandResult {
@@ -507,6 +658,26 @@ test "a lot that's too large, or isn't a weight, is refused" with scenarios {
     // If it's given twice, the last counts.
     expect run_command("--lot 5 --lot 0 plan.json")
       == refusal("--lot must be a number of at least 1")
+  })
+}
+
+test "a start that isn't a whole number of carts, or has no lot, is refused" with scenarios {
+  with_tool(() => {
+    scenarios.write_file("plan.json", example)
+    for carts in ["0", "2.5", "-1", "four", "4 --start 0"] {
+      expect run_command("--lot 3000 --start {carts} plan.json")
+        == refusal("--start must be a whole number of at least 1")
+    }
+
+    for carts in ["3", "1", "0"] {
+      expect run_command("--start {carts} plan.json")
+        == refusal("--start can only be used with --lot")
+    }
+
+    for arguments in ["--lot 3000 plan.json --start", "--lot 3000 --start= plan.json"] {
+      result = run_command(arguments)
+      expect result.exit_code == 2 and result.stdout == "" and result.stderr.contains("--start")
+    }
   })
 }
 
