@@ -223,6 +223,8 @@ fn Line.advance(edit self, plan: Plan, interval: Minutes, loads: [F64], start: S
 
   // A cart whose turn has come waits while every place is taken.
   while @in_minutes.size < loads.size and not @is_full(plan) {
+    invariant @is_sound(plan, interval, loads, start) and @has_time_left(plan, interval)
+
     next = @in_minutes.size
     if @now < turn_minute(plan, interval, start, next) { break }
 
