@@ -125,6 +125,15 @@ pub fn run(plan: Plan, interval: Minutes, loads: Loads, start: Start = 1) -> Sch
   claim if succeeds { Tunnel.run_minute.calls.size == result.minutes() }
   claim before Tunnel.run_minute(_, used, length) { identical(used, plan) and length == interval }
 
+  // Rule 15 of NOTES.md: each minute is simulated with just the carts that the rows say are inside.
+  claim if succeeds {
+    every Line.advance(ran) returned _ {
+      every at, stay in result.stays {
+        ran.tunnel.holds(at) == (stay.in_minute < ran.now <= stay.out_minute)
+      }
+    }
+  }
+
   // The packer is never told to put a cart in when every place is taken.
   claim if succeeds {
     every at in plan.tunnel.places..loads.size {
@@ -148,6 +157,11 @@ pub fn run(plan: Plan, interval: Minutes, loads: Loads, start: Start = 1) -> Sch
   while line.stays.size < loads.size {
     invariant line.is_sound(plan, interval, loads, start)
     invariant Tunnel.run_minute.calls.size == line.now
+    invariant every Line.advance(ran) returned _ {
+      1 <= ran.now <= line.now
+        and every at in 0..loads.size { ran.tunnel.holds(at) == line.had_inside(at, ran.now - 1) }
+    }
+
     invariant if line.stays.size == loads.size { line.stays[loads.size - 1].out_minute == line.now }
 
     cycle = line.advance(plan, interval, loads, start)
@@ -203,6 +217,12 @@ spec fn Line.has_time_left(self, plan: Plan, interval: Minutes) -> Bool {
   every minute in @in_minutes[@stays.size..] { @now < minute + plan.tunnel.places * interval }
 }
 
+spec fn Line.had_inside(self, number: Int, minute: Int) -> Bool {
+  0 <= number < @in_minutes.size
+    and @in_minutes[number] <= minute
+    and (number >= @stays.size or minute < @stays[number].out_minute)
+}
+
 fn Line.is_full(self, plan: Plan) -> Bool { @tunnel.track.carts.size == plan.tunnel.places }
 
 // Puts in any carts that are due, and runs for a minute.
@@ -219,6 +239,15 @@ fn Line.advance(edit self, plan: Plan, interval: Minutes, loads: [F64], start: S
   }
 
   claim if succeeds { Tunnel.run_minute.calls.size == 1 }
+  claim every Tunnel.run_minute(simulated) returned _ { identical(simulated, @tunnel) }
+  claim if succeeds {
+    every at in 0..loads.size {
+      @tunnel.holds(at) == @had_inside(at, old @now) and every minute in 0..old @now {
+        @had_inside(at, minute) == (old self).had_inside(at, minute)
+      }
+    }
+  }
+
   claim before Tunnel.run_minute(_, used, length) { identical(used, plan) and length == interval }
 
   // A cart whose turn has come waits while every place is taken.
@@ -246,6 +275,10 @@ fn Line.take_out_due(edit self, plan: Plan, interval: Minutes, loads: [F64], sta
   proved require every minute in @in_minutes { minute < @now }
   claim @is_sound(plan, interval, loads, start) and @now == old @now
   claim @has_time_left(plan, interval)
+  claim every at in 0..loads.size {
+    every minute in 0..@now { @had_inside(at, minute) == (old self).had_inside(at, minute) }
+  }
+
   claim if @stays.size > old @stays.size { @stays[@stays.size - 1].out_minute == @now }
 
   // No cart is kept in that could come out.

@@ -52,6 +52,9 @@ pub spec fn Tunnel.follows(self, plan: Plan) -> Bool {
     and every cart in @track.carts { cart.load.has_sizes_of(plan) }
 }
 
+// Whether the cart with this number is on the track.
+pub spec fn Tunnel.holds(self, number: Int) -> Bool { @track.departed <= number < @track.entered }
+
 pub data HeatUnbalanced { heat_kj: F64, found_kj: F64 }
 
 pub HeatUnbalanced is Shown {
