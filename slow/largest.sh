@@ -37,3 +37,11 @@ plan=$(echo "$plan" | sed 's/1, "to_minutes": 199/5, "to_minutes": 5/')
 report=$(echo "$plan" | "$PROGRAM" --lot 300000 -)
 echo "$report" | grep -F 'Recommended: push a cart every 5 minutes, and take each out at its time.'
 [ "$(echo "$report" | grep -c ':[0-9][0-9] .* workable$')" = 1000 ]
+
+# With the largest start, the tunnel is full from 0:00, and the last of those carts leave too wet.
+code=0
+report=$(echo "$plan" | "$PROGRAM" --lot 300000 --start 1000 -) || code=$?
+[ "$code" = 1 ]
+echo "$report" | grep -F 'This lot is not workable.'
+[ "$(echo "$report" | grep -c '300.0  *0:00 ')" = 100 ]
+[ "$(echo "$report" | grep -c ':[0-9][0-9] ')" = 1000 ]

@@ -608,6 +608,24 @@ test "a lot may start with several carts when the air runs with them" with scena
   expect_lot("1050 --start 2", given, exit_code: 0, stdout)
 }
 
+test "a cart whose turn comes while the tunnel is full goes in as another comes out"
+    with scenarios {
+  set_time_limit(120s)
+  given = plan_at(air: 65.0, fruit_limit: 68.0, from: 40, to: 40, step: 1)
+  with_tool(() => {
+    result = run_command("--lot 4400 --start 4 -", input: json.encode(given))
+    expect result.exit_code == 0 and result.stdout.contains("Recommended: start with 4 carts, ")
+
+    rows = result.stdout.lines()[6..21].map(line => line.words().list())
+    (times_in, times_out) = (rows.map(row => row[2]), rows.map(row => row[3]))
+    expect times_in[..10].join(" ") == "0:00 0:00 0:00 0:00 0:40 1:20 2:00 2:40 3:20 4:00"
+
+    // The next three miss their turns, at 4:40, 5:20 and 6:00. The last two keep theirs.
+    expect times_in[10..13] == times_out[..3]
+    expect times_in[13..].join(" ") == "6:40 7:20"
+  })
+}
+
 fn refusal(message: Str) -> CommandResult {
   CommandResult { exit_code: 2, stderr: "apricot: {message}\n" }
 }
