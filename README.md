@@ -62,7 +62,7 @@ The fruit loses 199 kg of water, and the air gains 199 kg.
   KG, is refused at once, as bad input.
 - The lot runs at the shortest workable interval, and no other. If there's none, the report and the
   exit code are the same as without `--lot`.
-- Cart 1 goes in at 0:00, and another after each interval. Hours go on past 24.
+- Cart 1 goes in at 0:00, and another after each interval, unless you use `--start`. Hours go on past 24.
 - Carts are checked at each whole minute, from a minute after they go in. One comes out as soon as none
   of its sizes is too wet and every cart ahead has left. After its full stay, which is the places times
   the interval, it comes out even if it's too wet. Within a minute, carts leave before one goes in.
@@ -72,6 +72,28 @@ The fruit loses 199 kg of water, and the air gains 199 kg.
 
 A cart comes out with its wettest size just under `max_moisture_percent`, so put any margin in that
 limit. A lot of 1000 carts adds about 5 seconds to the example, or 20 with 100 places and 12 sizes.
+
+### Starting with several carts
+With one cart at 0:00, the burner heats a nearly empty tunnel for hours. `--start N` puts the first N
+carts in together, with cart 1 nearest the exit.
+
+    tmp/main --lot 3000 --start 4 examples/malatya.json
+
+That takes 10 h 7 min and 118.4 m3 of fuel, where starting with one cart takes 11 h 53 min and 128.9.
+If the lot is workable and more than one cart goes in at 0:00, the ending says how many did:
+
+```text
+Recommended: start with 4 carts, and put each in and take it out at its time.
+```
+
+- N is a whole number of at least 1, and the default is 1. Any other N is refused at once, as bad
+  input, and so is `--start` without `--lot`.
+- If the lot has fewer than N carts, they all go in. If the tunnel has fewer places, as many go in as fit.
+- The next cart's turn is one interval later, and another's after each interval.
+- **If the tunnel is full at a cart's turn, that cart waits,** and goes in at the minute that a place is
+  free. Later carts keep their own turns. So go by the In column, and not by the interval.
+- The interval is chosen, and carts come out and are judged, as above. A cart's full stay counts from
+  when it goes in. Too large a start leaves some carts too wet after it, and the lot isn't workable.
 
 ## The plan
 Copy examples/malatya.json and change it. Its constants are plausible but not measured, so fit them
@@ -151,14 +173,20 @@ The burner's fumes stay out of the air.
   the last. The last cart's load, the rule of a gram, and which weights are accepted are only tested.
 - It runs once, at the shortest workable interval, with time steps no longer than that interval's. If
   there's none, it doesn't run, the report is the usual one, and the exit code is 1.
-- Every cart goes in at its turn and comes out once, in order, from a minute to a full stay later. None
-  goes in until there's a place for it, and none comes out too wet before its full stay is up.
+- A start is accepted exactly when it's a whole number of at least 1, written in digits, and the lot
+  runs with that start. Nothing is simulated for any other, or for `--start` without `--lot`.
+- Every cart goes in at its turn, or if the tunnel is full then, at the minute that a place is free. With
+  a start of 1, none ever waits. Each comes out once, in order, from a minute to a full stay later, and
+  none comes out too wet before its full stay is up.
+- Each minute is simulated with just the carts that are inside by their times in and out.
 - After a check, the front cart that's still inside is too wet and has time left. That there's a check
   every minute is only tested. The tunnel runs for just as many minutes as the last cart's time out.
 - Given the simulated figures, the lot is recommended, with exit code 0, exactly when every size on
   every cart leaves within the moisture range without overheating. Otherwise the report counts the
   carts that don't, and the code is 1. It suggests cooler air exactly when some cart is too hot. An
   error gives 2 and no report, and a report that couldn't be written gives 3.
+- The recommendation gives the number of carts that went in at 0:00 if that's more than one, and the
+  interval otherwise.
 - Each cart has a row with its own number, load, times, moistures and verdict. The proof stops at the
   cells. Writing a time as h:mm, the peak column and the two lines of totals are only tested.
 
@@ -184,8 +212,9 @@ The heat scale is the burner's heat in one interval, plus enough to evaporate a 
 - The whole tunnel, against a second simulation that uses other numerical methods. In eleven cases
   they agree to 0.1 points of moisture, 0.1 °C and 0.5% of fuel. Both make the assumptions above, and
   neither has been compared with a real tunnel.
-- A lot, against that second simulation. In ten cases they agree as closely, and to 2 minutes in each
-  cart's time out.
+- A lot, against that second simulation. In sixteen cases, six of which start with several carts, they
+  agree as closely, and to 2 minutes in each cart's stay. A cart that waits for a place may differ by 2
+  more in its time in.
 - That shorter time steps change little, up to 99% reuse: in the plans tested, under 0.1 points
   of moisture, 0.5 °C and 0.5% of fuel. That's no bound for other plans. The peak tends to come out
   low, and so does the moisture if nearly all the air is reused, so leave some margin in your limits.
