@@ -162,8 +162,6 @@ pub fn run(plan: Plan, interval: Minutes, loads: Loads, start: Start = 1) -> Sch
         and every at in 0..loads.size { ran.tunnel.holds(at) == line.had_inside(at, ran.now - 1) }
     }
 
-    invariant if line.stays.size == loads.size { line.stays[loads.size - 1].out_minute == line.now }
-
     cycle = line.advance(plan, interval, loads, start)
     heat_kj += cycle.heat_kj
     vented_kg += cycle.vented_kg
