@@ -173,8 +173,9 @@ The burner's fumes stay out of the air.
   the last. The last cart's load, the rule of a gram, and which weights are accepted are only tested.
 - It runs once, at the shortest workable interval, with time steps no longer than that interval's. If
   there's none, it doesn't run, the report is the usual one, and the exit code is 1.
-- A start is accepted exactly when it's a whole number of at least 1, written in digits, and the lot
-  runs with that start. Nothing is simulated for any other, or for `--start` without `--lot`.
+- It runs with the start that you gave, or else with 1. Nothing is simulated for a start that isn't a
+  whole number of at least 1, and `--start` is never ignored for want of a lot. That the command accepts
+  a good start, and what a refusal says, are only tested.
 - Every cart goes in at its turn, or if the tunnel is full then, at the minute that a place is free. With
   a start of 1, none ever waits. Each comes out once, in order, from a minute to a full stay later, and
   none comes out too wet before its full stay is up.
