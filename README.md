@@ -137,69 +137,67 @@ time step to go round. Walls and carts take no heat, so expect a real tunnel to 
 The burner's fumes stay out of the air.
 
 ## How far to trust it
-**Proved,** for any plan that's accepted, if the command runs to its end:
-- It's within the limits above on places, sizes, minutes, intervals and reuse, and no two of its sizes
-  have the same name. No other plan is simulated. That a plan just at a limit is accepted, and what a
-  refusal says, are only tested.
+The proofs take each cart's moisture and peak temperature as given. That those figures are right, and
+come from the right cart, is only tested. So is the way that a table is printed: rounding its numbers,
+writing a time as h:mm, and lining up its columns.
+
+**Proved,** if the command runs to its end:
+- No plan is simulated that's beyond the limits above on places, sizes, minutes, intervals and reuse, or
+  that has two sizes of the same name.
+- Shares that add up to between 99.9 and 100.1 pass the test of their total, and no others do, give or
+  take rounding.
 - Carts leave in the order that they went in, and the tunnel never holds more than the plan's places.
 - The intervals that are simulated are just those that you asked for, once each and in order. Each
   has a result for every size in the plan, and no step of drying lowers a size's peak temperature.
-- An interval is called steady only if a whole tunnel's worth of carts left alike, and both of the
-  steady balances below were met.
-- Without `--lot`, and given the simulated figures, the line that begins "Recommended" names the
-  shortest interval at which the tunnel ran steadily and every size left within the moisture range
-  without overheating. If there's none, the report says that in its place. The two lines of figures
-  below it are only tested.
-- The exit code is then 0 when such an interval was printed, and 1 when the report says that there's
-  none. It's 2, with no report, if the simulation gave an error, and 3 if the report couldn't be written.
-- Each row has its own interval, each size's moisture in that size's column, and a verdict. That's
-  "workable" exactly when the row meets the limits, "never settled" if it didn't settle, and otherwise
-  names just the sizes that are too wet, too dry or too hot. The proof stops at the cells. Lining them
-  up, rounding the numbers and the other columns are only tested.
-- If no interval works and the outside air is above the fruit's limit, the only advice is that the fruit
-  goes in too hot. Failing that, if it starts below the moisture range, the only advice is that it
-  goes in too dry. Neither is said of any other plan.
-- For any other plan in which no interval works, the advice is cooler air exactly when a row that
-  settled has some size too hot and none too dry.
-- The advice never says "more heat" or "longer" if a row that settled is too hot, and never to look
+- An interval counts as settled only if a whole tunnel's worth of carts left alike, and its water and
+  heat balanced as described below.
+- Each row has its own interval, each size's moisture in that size's column, and a verdict. The verdict
+  is "never settled" if it didn't settle, and "workable" if it settled within your limits. Otherwise it
+  names just the sizes that are too wet, too dry or too hot.
+- Without `--lot`, the shortest workable interval is recommended, and the exit code is 0. If there's
+  none, the report says so, and the code is 1.
+- With or without `--lot`, an error in the simulation gives no report and the code 2. A report that
+  couldn't be written gives 3.
+
+**Proved of the advice,** when no interval works:
+- If the outside air is above the fruit's limit, the only advice is that the fruit goes in too hot.
+  Failing that, if it starts below the moisture range, the only advice is that it goes in too dry.
+  Neither is said of any other plan.
+- For any other plan, the advice is cooler air exactly when a row that settled has some size too hot
+  and none too dry.
+- It never says "more heat" or "longer" if a row that settled is too hot. It never says to look
   between two intervals if the shorter is too hot with no size too dry.
 - Other advice is only given if the rows show its reason, such as a wet row and a longer, dry one to
   look between. That it's given whenever they do, and which comes first, are only tested.
-- Shares whose sum is from 99.9 to 100.1 pass the test of their total, and none do that are a
-  hundred-millionth further off. That sum is in floats, and its rounding at the edge is only tested.
 
-**Proved of a lot,** likewise:
-- Nothing is simulated until the lot has been shared out among at most 1000 carts, all of them full but
-  the last. The last cart's load, the rule of a gram, and which weights are accepted are only tested.
+**Proved of a lot:**
+- It has at most 1000 carts, and all but the last are full. That their loads add up to the weight that
+  you gave is only tested.
 - It runs once, at the shortest workable interval, with time steps no longer than that interval's. If
   there's none, it doesn't run, the report is the usual one, and the exit code is 1.
-- It runs with the start that you gave, or else with 1. Nothing is simulated for a start that isn't a
-  whole number of at least 1, and `--start` is never ignored for want of a lot. That the command accepts
-  a good start, and what a refusal says, are only tested.
+- It runs with the start that you gave, or else with 1. Nothing is simulated if the start isn't a
+  whole number of at least 1, or is given without `--lot`.
 - Every cart goes in at its turn, or if the tunnel is full then, at the minute that a place is free. With
-  a start of 1, none ever waits. Each comes out once, in order, from a minute to a full stay later, and
-  none comes out too wet before its full stay is up.
-- Each minute is simulated with just the carts that are inside by their times in and out.
-- After a check, the front cart that's still inside is too wet and has time left. That there's a check
-  every minute is only tested. The tunnel runs for just as many minutes as the last cart's time out.
-- Given the simulated figures, the lot is recommended, with exit code 0, exactly when every size on
-  every cart leaves within the moisture range without overheating. Otherwise the report counts the
-  carts that don't, and the code is 1. It suggests cooler air exactly when some cart is too hot. An
-  error gives 2 and no report, and a report that couldn't be written gives 3.
+  a start of 1, none ever waits.
+- Each cart comes out once, in order, from a minute to a full stay after it went in. None comes out too
+  wet before its full stay is up.
+- When the carts are checked, the front one stays in only if it's too wet and has time left. That
+  they're checked every minute is only tested.
+- Each minute is simulated with just the carts that the rows say are inside, until the last comes out.
+- Each cart has a row with its own number, load, times, moistures and verdict.
+- The lot is recommended, with exit code 0, exactly when every size on every cart leaves within the
+  moisture range without overheating. Otherwise the report counts the carts that don't, and the code
+  is 1. It suggests cooler air exactly when some cart is too hot.
 - The recommendation gives the number of carts that went in at 0:00 if that's more than one, and the
   interval otherwise.
-- Each cart has a row with its own number, load, times, moistures and verdict. The proof stops at the
-  cells. Writing a time as h:mm, the peak column and the two lines of totals are only tested.
-
-None of that proves that the simulated figures are right. They're checked and tested as follows.
 
 **Checked on every run:**
 - Between any two pushes, the water that the fruit loses matches what the air gains, to a millionth
   of a cart's load. The burner's heat matches what's vented or kept in the fruit and the duct, to a
   millionth of the heat scale. If either doesn't, the command stops with an error and prints no report.
-- A run counts as steady only if the water that a cart lost matches the water vented in one interval,
-  to a hundred-thousandth of the load. The fuel that's reported also has to match the heat that the
-  vented air and the cart carry off, to a ten-thousandth of the heat scale. A row that says "never
+- An interval counts as settled only if the water that a cart lost matches the water vented in one
+  interval, to a hundred-thousandth of the load. The fuel that's reported also has to match the heat that
+  the vented air and the cart carry off, to a ten-thousandth of the heat scale. A row that says "never
   settled" may miss both.
 - Over a lot, the water that the fruit loses matches what's vented or still in the duct, to a millionth
   of the lot's weight. The fuel that's reported matches the heat in that air and in the carts that
@@ -220,6 +218,8 @@ The heat scale is the burner's heat in one interval, plus enough to evaporate a 
   of moisture, 0.5 °C and 0.5% of fuel. That's no bound for other plans. The peak tends to come out
   low, and so does the moisture if nearly all the air is reused, so leave some margin in your limits.
 - That the air reaches every cart, in the plan's direction, and leaves each load on its own cart.
-- That the vented heat in those checks is measured rightly, and the daily totals.
+- That the vented heat in those checks is measured rightly.
+- The columns for the stay, peak, output and fuel, and the totals at the end of a report.
 - That ordinary plans settle, and pass the checks.
-- Reading the plan and the command line, which plans are accepted, and the exit code for a refusal.
+- Reading the plan and the command line. That includes accepting a good plan, weight or start, even one
+  that's just at a limit, refusing a bad weight, and a refusal's words and exit code.
