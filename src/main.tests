@@ -275,6 +275,26 @@ test "dry fruit that humid air wets enough is recommended, with no advice" with 
   })
 }
 
+test "a recommendation warns that air above the fruit's limit may overheat some carts"
+    with scenarios {
+  var given = plan_at(air: 65.0, fruit_limit: 50.0, from: 80, to: 80, step: 5)
+  given.heat.max_output_kw = 60.0
+  stdout = """
+    Push  Stay    small   medium    large  Peak  Output    Fuel  Fuel  Verdict
+     min     h  % water  % water  % water    °C  kg/day  m3/day  m3/t
+      80  13.3     18.0     20.7     23.1  45.7    3745   176.5  47.1  workable
+
+    Recommended: push a cart every 80 minutes.
+    That gives 3745 kg of dried fruit a day, for 176.5 m3 of fuel.
+    Each cart loses 91.96 kg of water, and the air carries off 91.96 kg.
+    The air is hotter than the fruit's limit, so the first and last carts of a run may overheat. Check with --lot.
+
+    """
+  with_tool(() => {
+    expect run_command("-", input: json.encode(given)) == CommandResult { stdout }
+  })
+}
+
 test "names may differ by case alone, and an interval may be a week" with scenarios {
   var given = plan_at(air: 65.0, fruit_limit: 68.0, from: 10_080, to: 10_080, step: 1)
   given.tunnel.places = 1
