@@ -18,8 +18,8 @@ pub fn write(plan: Plan, trials: [Trial], chosen: Trial?) -> Text {
 }
 
 // The report is the table, a blank line, and then either the shortest interval that meets the
-// limits, or if there's none, a line that says so and any advice. If the fruit goes in too hot or
-// too dry, the packer is told that and nothing else, whatever the rows show.
+// limits and any warning, or if there's none, a line that says so and any advice. If the fruit goes
+// in too hot or too dry, the packer is told that and nothing else, whatever the rows show.
 pub spec fn is_truthful(report: [u8], plan: Plan, trials: [Trial]) -> Bool {
   top = comparison(plan, trials).bytes + "\n"
   report.starts_with(top) and is_true_ending(report[top.size..], plan, trials)
@@ -27,9 +27,10 @@ pub spec fn is_truthful(report: [u8], plan: Plan, trials: [Trial]) -> Bool {
 
 spec fn is_true_ending(ending: [u8], plan: Plan, trials: [Trial]) -> Bool {
   if any trial in trials { verdict.meets_limits(plan.limits, trial) } {
-    any best in trials {
-      verdict.is_shortest_workable(plan.limits, trials, best) and recommends(ending, best)
-    }
+    warns_of_hot_air(ending) == (plan.heat.air_celsius > plan.limits.max_fruit_celsius)
+      and any best in trials {
+        verdict.is_shortest_workable(plan.limits, trials, best) and recommends(ending, best)
+      }
   } else if plan.outside.celsius > plan.limits.max_fruit_celsius {
     ending
       == "No interval that was tried is workable.\n"
@@ -48,6 +49,12 @@ spec fn is_true_ending(ending: [u8], plan: Plan, trials: [Trial]) -> Bool {
 spec fn recommends(ending: [u8], trial: Trial) -> Bool {
   noun = if trial.minutes == 1 { " minute.\n" } else { " minutes.\n" }
   ending.starts_with("Recommended: push a cart every " + decimal_with_commas(trial.minutes) + noun)
+}
+
+spec fn warns_of_hot_air(ending: [u8]) -> Bool {
+  ending.ends_with(
+    "\nThe air is hotter than the fruit's limit, so the first and last carts of a run may overheat. Check with --lot.\n"
+  )
 }
 
 fn comparison(plan: Plan, trials: [Trial]) -> Text {
@@ -178,6 +185,7 @@ spec fn names_outside(plan: Plan, exits: [Exit], fault: Fault) -> [[u8]] {
 
 fn recommendation(plan: Plan, trial: Trial) -> Text {
   claim recommends(result, trial)
+  claim warns_of_hot_air(result) == (plan.heat.air_celsius > plan.limits.max_fruit_celsius)
 
   """
     Recommended: push a cart every {trial.minutes.with_noun("minute", "minutes")}.
