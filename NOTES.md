@@ -32,11 +32,13 @@
 16. With `--start N`, a lot's first N carts go in at 0:00, and another after each interval, except
     where that would break rule 2. A cart never goes in before its turn, and only waits for a place.
 17. Nothing is simulated if N isn't a whole number of at least 1, or is given without `--lot`.
+18. Without `--lot`, a recommendation warns that carts may overheat exactly when `air_celsius` is above
+    `max_fruit_celsius`.
 
 ## Other rules
 The owner has settled these:
-- An interval is judged on steady running alone. A tunnel that's still filling has drier air, so its
-  first carts leave drier and warmer than later ones. Only `--lot` judges those carts.
+- An interval is judged on steady running alone. A tunnel that's filling or emptying has drier and
+  warmer air, so the carts at both ends of a run can get hotter. Only `--lot` judges those carts.
 - Each cart of a lot gets `cart_load_kg`, and the last gets what's left, unless that's under a gram.
 - A lot's cart comes out at the first whole minute at which none of its sizes is too wet and every cart
   ahead has left, or else after its full stay. Carts leave before one goes in, and the fan and the

@@ -30,6 +30,15 @@ The figures are for steady running, round the clock. Peak is the hottest that an
 is dried fruit, and `m3/t` is fuel for a tonne of it. If no interval works, it usually suggests what
 to try, or says that the fruit is already too hot or too dry as it goes in.
 
+The first and last carts of a run can get far hotter than Peak. So if `air_celsius` is above
+`max_fruit_celsius`, a recommendation without `--lot` ends with this line, and still exits with 0:
+
+```text
+The air is hotter than the fruit's limit, so the first and last carts of a run may overheat. Check with --lot.
+```
+
+The warning goes by those two numbers alone, so its absence is no guarantee.
+
 It exits with 0 if it makes a recommendation, 1 if it can't, 2 for bad input, and 3 if it can't
 write the report. Give `-` in place of the file to read standard input.
 
@@ -155,7 +164,8 @@ writing a time as h:mm, and lining up its columns.
   is "never settled" if it didn't settle, and "workable" if it settled within your limits. Otherwise it
   names just the sizes that are too wet, too dry or too hot.
 - Without `--lot`, the shortest workable interval is recommended, and the exit code is 0. If there's
-  none, the report says so, and the code is 1.
+  none, the report says so, and the code is 1. That recommendation ends with the warning exactly when
+  the air is set above the fruit's limit.
 - With or without `--lot`, an error in the simulation gives no report and the code 2. A report that
   couldn't be written gives 3.
 

@@ -187,12 +187,21 @@ fn recommendation(plan: Plan, trial: Trial) -> Text {
   claim recommends(result, trial)
   claim warns_of_hot_air(result) == (plan.heat.air_celsius > plan.limits.max_fruit_celsius)
 
-  """
+  figures = """
     Recommended: push a cart every {trial.minutes.with_noun("minute", "minutes")}.
     That gives {trial.dried_kg_per_day().to_fixed(0)} kg of dried fruit a day, for {trial.fuel_per_day().to_fixed(1)} {plan.heat.fuel_unit} of fuel.
     Each cart loses {trial.lost_kg.to_fixed(2)} kg of water, and the air carries off {trial.vented_kg.to_fixed(2)} kg.
 
     """
+
+  // The rows are for steady running. Fewer carts cool the air less, as a tunnel fills or empties.
+  warning = if plan.heat.air_celsius > plan.limits.max_fruit_celsius {
+    "The air is hotter than the fruit's limit, so the first and last carts of a run may overheat. Check with --lot.\n"
+  } else {
+    ""
+  }
+
+  "{figures}{warning}"
 }
 
 fn next_steps(plan: Plan, trials: [Trial]) -> Text {

@@ -48,6 +48,18 @@ test "the peak is that of the hottest size" {
   expect comparison_row(example_plan(), trial)[5] == "66.6"
 }
 
+test "only a recommended interval gets the warning, and only if the air is above the limit" {
+  var plan = example_plan()
+  (celsius, warns) = each((67.999, false), (68.0, false), (68.001, true))
+  plan.heat.air_celsius = celsius
+  trial = made_up_trial(60, [20.0, 20.0, 20.0])
+  expect write(plan, [trial], trial).ends_with("may overheat. Check with --lot.\n") == warns
+
+  wet = made_up_trial(60, [26.0, 26.0, 26.0])
+  expect not write(plan, [wet], none).contains("may overheat")
+  expect not write_lot(plan, [trial], made_up_schedule(60, [trial.sizes])).contains("may overheat")
+}
+
 test "if nothing works, the report says what to try" {
   trials = [made_up_trial(30, [24.0, 25.0, 26.0]), made_up_trial(60, [17.0, 18.0, 19.0])]
   expect write(example_plan(), trials, none)
