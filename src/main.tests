@@ -677,6 +677,42 @@ test "a plan that would run away is refused" with scenarios {
   })
 }
 
+test "a fraction for a percentage, or a pressure in hPa, is refused" with scenarios {
+  (part, replacement, message) = each(
+    (
+      `"reused_percent": 75`,
+      `"reused_percent": 0.75`,
+      `"air.reused_percent": must be 0, or from 1 to 99`,
+    ),
+    ("90.5", "905", `"outside.pressure_kpa": must be from 50 to 110`),
+  )
+
+  with_tool(() => {
+    expect run_changed(part, replacement) == refusal(message)
+    expect run_command("--lot 3000 -", input: example_with(part, replacement)) == refusal(message)
+  })
+}
+
+test "a plan just at the limits on reuse, pressure and air gets no refusal or warning"
+    with scenarios {
+  var given = plan_at(air: 65.0, fruit_limit: 65.0, from: 35, to: 35, step: 5)
+  given.air.reused_percent = 1.0
+  given.outside.pressure_kpa = 110.0
+  stdout = """
+    Push  Stay    small   medium    large  Peak  Output    Fuel  Fuel  Verdict
+     min     h  % water  % water  % water    °C  kg/day  m3/day  m3/t
+      35   5.8     18.8     21.8     24.2  61.9    8666   693.7  80.0  workable
+
+    Recommended: push a cart every 35 minutes.
+    That gives 8666 kg of dried fruit a day, for 693.7 m3 of fuel.
+    Each cart loses 89.36 kg of water, and the air carries off 89.36 kg.
+
+    """
+  with_tool(() => {
+    expect run_command("-", input: json.encode(given)) == CommandResult { stdout }
+  })
+}
+
 test "a lot that's too large, or isn't a weight, is refused" with scenarios {
   with_tool(() => {
     scenarios.write_file("plan.json", example)
