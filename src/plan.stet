@@ -41,6 +41,14 @@ pub spec fn Plan.is_within_limits(self) -> Bool {
     and @air.reused_percent <= 99.0
 }
 
+// No percentage that the owner named looks like a fraction, and the pressure looks like one in kPa.
+pub spec fn Plan.has_likely_units(self) -> Bool {
+  not (0.0 < @air.reused_percent < 1.0)
+    and not (0.0 < @outside.relative_humidity_percent < 1.0)
+    and not (0.0 < @heat.efficiency_percent < 1.0)
+    and 50.0 <= @outside.pressure_kpa <= 110.0
+}
+
 // Whoever reads a size's name in the report can tell which size is meant.
 pub spec fn Plan.has_clear_names(self) -> Bool {
   every at, size in @fruit.sizes {

@@ -126,6 +126,32 @@ test "up to 99% of the air may be reused, and more is refused with that limit" {
   expect complaint(`"reused_percent": 75`, `"reused_percent": ` + percent) == answer
 }
 
+test "a percentage that looks like a fraction is refused by name, with what's allowed" {
+  (section, field, usual, allowed) = each(
+    ("air", "reused_percent", 75, "0, or from 1 to 99"),
+    ("outside", "relative_humidity_percent", 30, "0, or from 1 to 100"),
+    ("heat", "efficiency_percent", 85, "from 1 to 100"),
+  )
+
+  (percent, is_fraction) = each(("1e-300", true), ("0.5", true), ("0.999999", true), ("1", false))
+  expect complaint("\"{field}\": {usual}", "\"{field}\": {percent}")
+    == if is_fraction { "\"{section}.{field}\": must be {allowed}" } else { "accepted" }
+}
+
+test "the outside air may be bone dry, but a burner can't waste all its fuel" {
+  expect complaint(`"relative_humidity_percent": 30`, `"relative_humidity_percent": 0`)
+    == "accepted"
+  expect complaint(`"efficiency_percent": 85`, `"efficiency_percent": 0`)
+    .starts_with(`"heat.efficiency_percent": must be `)
+}
+
+test "a pressure from 50 to 110 is accepted, and any other is refused with those limits" {
+  expect complaint("90.5", each("50", "110")) == "accepted"
+  for kpa in ["-1", "0", "0.905", "13.1", "49.999", "110.001", "679", "90500", "1e999"] {
+    expect complaint("90.5", kpa) == `"outside.pressure_kpa": must be from 50 to 110`
+  }
+}
+
 type Start = Int where 1 <= it <= 1000
 type Step = Int where 1 <= it <= 80
 

@@ -72,6 +72,7 @@ pub fn heat_scale_kj(plan: Plan, heat_kj: F64) -> F64 {
 // Every simulation begins here.
 pub fn Tunnel.new(plan: Plan) -> Tunnel {
   proved require plan.is_within_limits()
+  proved require plan.has_likely_units()
   proved require plan.has_clear_names()
   claim result.follows(plan)
 
