@@ -34,6 +34,8 @@
 17. Nothing is simulated if N isn't a whole number of at least 1, or is given without `--lot`.
 18. Without `--lot`, a recommendation warns that carts may overheat exactly when `air_celsius` is above
     `max_fruit_celsius`.
+19. No plan is simulated whose `reused_percent`, `relative_humidity_percent` or `efficiency_percent` is
+    above 0 and below 1, or whose `pressure_kpa` is below 50 or above 110.
 
 ## Other rules
 The owner has settled these:

@@ -138,6 +138,13 @@ A plan may have at most:
 One that's beyond a limit is refused at once, as bad input. So is one in which two sizes have the same
 name, ignoring spaces at either end. "small" and "Small" differ.
 
+These are refused too, since they look like values in the wrong unit:
+- a `reused_percent`, `relative_humidity_percent` or `efficiency_percent` that's above 0 and below 1.
+  Write 75% as 75, and not 0.75;
+- a `pressure_kpa` below 50 or above 110. Write 905 hPa as 90.5.
+
+Other slips of unit may pass, so check each value against its field's name.
+
 ## The model
 Each fruit is a sphere of 32 shells, through which water diffuses to the skin. It has one
 temperature, no stone, and doesn't shrink. Each size lies on its own trays. Air trades heat and water
@@ -151,8 +158,8 @@ come from the right cart, is only tested. So is the way that a table is printed:
 writing a time as h:mm, and lining up its columns.
 
 **Proved,** if the command runs to its end:
-- No plan is simulated that's beyond the limits above on places, sizes, minutes, intervals and reuse, or
-  that has two sizes of the same name.
+- No plan is simulated that's beyond the limits above on places, sizes, minutes, intervals and reuse,
+  that has two sizes of the same name, or that has one of the values listed there as in the wrong unit.
 - Shares that add up to between 99.9 and 100.1 pass the test of their total, and no others do, give or
   take rounding.
 - Carts leave in the order that they went in, and the tunnel never holds more than the plan's places.

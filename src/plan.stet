@@ -1,6 +1,7 @@
 // The operator's description of the tunnel and the fruit, as it's read from a JSON file. Ranges are
 // those that physics sets, or within which the formulas for liquid water and moist air hold. The
-// owner has also limited the places, sizes, intervals and reuse, so that a slip can't run away.
+// owner has also limited the places, sizes, intervals and reuse, so that a slip can't run away,
+// and ruled out three percentages written as fractions, and a pressure in another unit.
 import json { Json }
 import unicode
 import ./air { saturation_kpa }
@@ -12,6 +13,7 @@ pub type Percent = F64 where 0.0 <= it <= 100.0, "must be from 0 to 100"
 pub type SomePercent = F64 where 0.0 < it <= 100.0, "must be above 0, and at most 100"
 pub type PartialPercent = F64 where 0.0 <= it < 100.0, "must be at least 0, and below 100"
 pub type Celsius = F64 where 0.0 <= it <= 200.0, "must be from 0 to 200"
+pub type Pressure = F64 where 50.0 <= it <= 110.0, "must be from 50 to 110"
 pub type Minutes = Int where it >= 1, "must be at least 1", it <= 10_080, "can't be more than 10080"
 pub type Name = Text where is_printable(it), "can't be blank, or have control characters"
 
@@ -106,22 +108,23 @@ pub data Drying {
   oswin_b: Positive,
 }
 
-// Both are by volume, at the fan. The more air is reused, the more time steps a simulation takes.
-pub data Airflow {
-  flow_m3_per_hour: Positive,
-  reused_percent: NotNegative where it <= 99.0, "can't be more than 99",
-}
+// Both are by volume, at the fan.
+pub data Airflow { flow_m3_per_hour: Positive, reused_percent: ReusedPercent }
+
+// The more air is reused, the more time steps a simulation takes.
+pub type ReusedPercent = NotNegative
+  where it <= 99.0, "can't be more than 99", it == 0.0 or it >= 1.0, "must be 0, or from 1 to 99"
 
 pub data Outside {
   celsius: Celsius,
-  relative_humidity_percent: Percent,
-  pressure_kpa: Positive = 101.325,
+  relative_humidity_percent: Percent where it == 0.0 or it >= 1.0, "must be 0, or from 1 to 100",
+  pressure_kpa: Pressure = 101.325,
 } where saturation_kpa(celsius) < pressure_kpa, "must be below the boiling point at its pressure"
 
 pub data Heat {
   air_celsius: Celsius,
   max_output_kw: NotNegative? = none,
-  efficiency_percent: SomePercent,
+  efficiency_percent: SomePercent where it >= 1.0, "must be from 1 to 100",
   fuel_unit: Name,
   kwh_per_fuel_unit: Positive,
 }
@@ -174,6 +177,7 @@ fn with_limit(take error: json.Error) -> json.Error {
     "intervals.from_minutes" | "intervals.to_minutes" | "intervals.step_minutes" =>
       error.reason = "must be from 1 to 10080"
     "air.reused_percent" => error.reason = "must be from 0 to 99"
+    "outside.pressure_kpa" => error.reason = "must be from 50 to 110"
     else => {}
   }
 

@@ -208,7 +208,8 @@ test "numbers that contradict each other are refused" {
     == `"limits": has a min_moisture_percent above its max_moisture_percent`
   expect complaint(`"from_minutes": 30`, `"from_minutes": 76`)
     == `"intervals": has a from_minutes above its to_minutes`
-  expect complaint(`90.5`, `0.905`) == `"outside": must be below the boiling point at its pressure`
+  expect complaint(`"celsius": 28`, `"celsius": 98`)
+    == `"outside": must be below the boiling point at its pressure`
 }
 
 // Whether the example is read with these shares, which are in thousandths of a percent.
