@@ -10,7 +10,13 @@ const step_seconds = 2.0
 
 type Fruit { count: F64, radius: F64, dry_kg: F64, points: List<F64>, celsius: F64, peak: F64 }
 
-pub data Answer { moisture_percent: List<F64>, peak_celsius: List<F64>, dried_kg: F64, fuel: F64 }
+pub data Answer {
+  moisture_percent: List<F64>,
+  peak_celsius: List<F64>,
+  dried_kg: F64,
+  fuel: F64,
+  is_burner_at_limit: Bool,
+}
 
 fn humidity(plan: Plan, celsius: F64, relative: F64) -> F64 {
   kpa = relative * 0.61121 * ((18.678 - celsius / 234.5) * celsius / (257.14 + celsius)).exp()
@@ -136,12 +142,12 @@ fn reheat(plan: Plan, edit wind: Wind) -> F64 {
 pub fn run(plan: Plan, minutes: Int, pushes: Int) -> Answer {
   places = plan.tunnel.places
   wet = wet_cart(plan, plan.tunnel.cart_load_kg)
-  var carts = List.filled(places, wet), leaving = copy wet, kwh = 0.0
+  var carts = List.filled(places, wet), leaving = copy wet, burner_kw = List<F64>()
   var wind = Wind { celsius: plan.outside.celsius, water: 0.0, kg_per_second: 0.0 }
   for _ in 0..pushes {
-    kwh = 0.0
+    burner_kw.clear()
     for _ in 0..minutes * 30 {
-      kwh += reheat(plan, edit wind) * step_seconds / 3600.0
+      burner_kw.push(reheat(plan, edit wind))
       for at in 0..places {
         place = if plan.tunnel.air_direction == :with_carts { at } else { places - 1 - at }
         blow(plan, edit carts[place], edit wind)
@@ -152,11 +158,13 @@ pub fn run(plan: Plan, minutes: Int, pushes: Int) -> Answer {
     leaving = carts.remove(places)
   }
 
+  kwh = burner_kw.sum() * step_seconds / 3600.0
   Answer {
     moisture_percent: leaving.map(fruit => 100.0 - 100.0 / (1.0 + fruit.moisture())),
     peak_celsius: leaving.map(fruit => fruit.peak),
     dried_kg: leaving.sum(fruit => fruit.dry_kg * (1.0 + fruit.moisture())),
     fuel: kwh / plan.heat.kwh_per_fuel_unit * 100.0 / plan.heat.efficiency_percent,
+    is_burner_at_limit: plan.heat.max_output_kw is some(limit) and burner_kw.all(kw => kw >= limit),
   }
 }
 

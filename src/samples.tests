@@ -33,5 +33,6 @@ pub fn made_up_trial(minutes: Minutes, moistures: [F64], peak_celsius: F64 = 60.
     vented_kg: 100.0,
     fuel: 10.0,
     carried_off_kj: 293_760.0,
+    is_burner_at_limit: false,
   }
 }

@@ -44,7 +44,8 @@ pub data Trial {
   lost_kg: F64,  // of water, over the cart's whole stay
   vented_kg: F64,
   fuel: F64,
-  carried_off_kj: F64,  // by the vented air and the cart, beyond what they came in with
+  carried_off_kj: F64,       // by the vented air and the cart, beyond what they came in with
+  is_burner_at_limit: Bool,  // throughout that interval
 }
 
 pub fn Trial.carts_per_day(self) -> F64 { 24.0 * 60.0 / F64(@minutes) }
@@ -80,6 +81,8 @@ fn measure(plan: Plan, minutes: Minutes, load: Load, cycle: Cycle) -> Trial {
       )
   }
 
+  claim if succeeds { result.is_burner_at_limit == cycle.is_burner_at_limit }
+
   trial = Trial {
     minutes,
     is_steady: false,
@@ -89,6 +92,7 @@ fn measure(plan: Plan, minutes: Minutes, load: Load, cycle: Cycle) -> Trial {
     vented_kg: cycle.vented_kg,
     fuel: heater.fuel_for(plan.heat, cycle.heat_kj),
     carried_off_kj: cycle.vented_kj + load.stored_kj() - Load.new(plan).stored_kj(),
+    is_burner_at_limit: cycle.is_burner_at_limit,
   }
 
   totals = [trial.dried_kg_per_day(), trial.fuel_per_day(), trial.fuel_per_tonne()]

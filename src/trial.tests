@@ -65,6 +65,20 @@ test "a run isn't steady if its fuel is a thousandth too little or too much" {
   expect not Trial { ..trial, fuel: trial.fuel * each(0.999, 1.001) }.pays_for_its_heat(plan)
 }
 
+test "a burner is at its limit only if it's there for the whole of the last interval" {
+  set_time_limit(120s)
+  var plan = short_plan()
+
+  // With no limit, this run takes 38 kW on average, and most just after a push.
+  (limit, is_at_limit) = each((0.0, true), (30.0, true), (39.0, false), (1000.0, false))
+  unlimited = run(plan, 130)
+  plan.heat.max_output_kw = limit
+  limited = run(plan, 130)
+  expect limited.is_burner_at_limit == is_at_limit and not unlimited.is_burner_at_limit
+  expect (limited.dried_kg > unlimited.dried_kg + 0.1) == (limit < 1000.0)
+  expect model.run(plan, 130, pushes: 15).is_burner_at_limit == is_at_limit
+}
+
 test "daily figures follow from one cart's" {
   trial = Trial {
     minutes: 90,
@@ -75,6 +89,7 @@ test "daily figures follow from one cart's" {
     vented_kg: 50.0,
     fuel: 10.0,
     carried_off_kj: 293_760.0,
+    is_burner_at_limit: false,
   }
 
   expect trial.dried_kg_per_day() == 4000.0
@@ -214,4 +229,5 @@ fn expect_as_in_model(plan: Plan, minutes: Minutes) {
 
   expect trial.dried_kg.is_near(expected.dried_kg, 0.002 * expected.dried_kg)
   expect trial.fuel.is_near(expected.fuel, 0.005 * expected.fuel)
+  expect trial.is_burner_at_limit == expected.is_burner_at_limit
 }

@@ -32,6 +32,8 @@ pub data Cycle {
   vented_kj: F64,  // beyond what the outside air brought in
   kept_kj: F64,    // what the fruit and the air in the duct gained
 
+  is_burner_at_limit: Bool,  // it gave its full `max_output_kw` throughout
+
   // The water and the heat in the air that's still in the duct at the end.
   duct_kg: F64,
   duct_kj: F64,
@@ -180,12 +182,21 @@ pub fn Tunnel.run_minute(edit self, plan: Plan, interval: Minutes) -> Cycle {
 }
 
 fn Tunnel.run_in_steps(edit self, plan: Plan, minutes: Minutes, steps: Int) -> Cycle {
+  claim if succeeds {
+    result.is_burner_at_limit
+      == every heater.supply returned given { plan.heat.max_output_kw == given.heat_kw }
+  }
+
   seconds = F64(minutes) * 60.0 / F64(steps)
 
   water_before_kg = @water_kg()
   stored_before_kj = @stored_kj(seconds)
   var air_gained_kg = 0.0, vented_kg = 0.0, heat_kj = 0.0, vented_kj = 0.0
+  var is_burner_at_limit = true
   for _ in 0..steps {
+    invariant is_burner_at_limit
+      == every heater.supply returned given { plan.heat.max_output_kw == given.heat_kw }
+
     supply = heater.supply(plan, @exhaust)
     air_kg = supply.stream.kg_per_second * seconds
     var air = supply.stream.air
@@ -198,6 +209,7 @@ fn Tunnel.run_in_steps(edit self, plan: Plan, minutes: Minutes, steps: Int) -> C
     vented_kg += supply.vented_kg_per_second * seconds
     heat_kj += supply.heat_kw * seconds
     vented_kj += supply.vented_kw * seconds
+    is_burner_at_limit = is_burner_at_limit and plan.heat.max_output_kw == supply.heat_kw
   }
 
   // The two sides are measured apart: one from the shells, and one from the air at the two ends.
@@ -212,5 +224,15 @@ fn Tunnel.run_in_steps(edit self, plan: Plan, minutes: Minutes, steps: Int) -> C
 
   duct_kg = @duct_air_kg(seconds) * @exhaust.air.humidity
   duct_kj = @duct_air_kg(seconds) * @exhaust.air.enthalpy()
-  Cycle { fruit_lost_kg, air_gained_kg, vented_kg, heat_kj, vented_kj, kept_kj, duct_kg, duct_kj }
+  Cycle {
+    fruit_lost_kg,
+    air_gained_kg,
+    vented_kg,
+    heat_kj,
+    vented_kj,
+    kept_kj,
+    is_burner_at_limit,
+    duct_kg,
+    duct_kj,
+  }
 }
