@@ -162,6 +162,44 @@ test "wet fruit that isn't too hot calls for longer intervals" with scenarios {
   expect_nothing_works(given, stdout)
 }
 
+test "a burner that's at its limit isn't asked for more heat" with scenarios {
+  set_time_limit(120s)
+  var given = plan_at(air: each(65.0, 90.0), fruit_limit: 68.0, from: 30, to: 60, step: 5)
+  given.heat.max_output_kw = 60.0
+  stdout = """
+    Push  Stay    small   medium    large  Peak  Output    Fuel  Fuel  Verdict
+     min     h  % water  % water  % water    °C  kg/day  m3/day  m3/t
+      30   5.0     35.4     36.5     37.4  36.6   12469   176.5  14.2  too wet: small, medium, large
+      35   5.8     33.6     34.9     36.0  37.6   10422   176.5  16.9  too wet: small, medium, large
+      40   6.7     31.7     33.3     34.5  38.5    8893   176.5  19.8  too wet: small, medium, large
+      45   7.5     29.8     31.6     33.0  39.4    7712   176.5  22.9  too wet: small, medium, large
+      50   8.3     28.0     29.9     31.5  40.3    6776   176.5  26.0  too wet: small, medium, large
+      55   9.2     26.2     28.3     30.0  41.2    6020   176.5  29.3  too wet: small, medium, large
+      60  10.0     24.4     26.7     28.6  42.1    5397   176.5  32.7  too wet: medium, large
+
+    No interval that was tried is workable.
+    The fruit stays too wet, and the burner is at its limit. Try longer intervals or a stronger burner.
+
+    """
+  expect_nothing_works(given, stdout)
+}
+
+test "more heat is advised if the burner has some to spare at the longest interval" with scenarios {
+  var given = plan_at(air: 65.0, fruit_limit: 68.0, from: 20, to: 35, step: 15)
+  given.heat.max_output_kw = 130.0
+  stdout = """
+    Push  Stay    small   medium    large  Peak  Output    Fuel  Fuel  Verdict
+     min     h  % water  % water  % water    °C  kg/day  m3/day  m3/t
+      20   3.3     32.6     34.2     35.4  54.9   18028   382.4  21.2  too wet: small, medium, large
+      35   5.8     22.1     24.8     26.9  61.5    9014   366.6  40.7  too wet: large
+
+    No interval that was tried is workable.
+    The fruit stays too wet. Try longer intervals, more heat or more fresh air.
+
+    """
+  expect_nothing_works(given, stdout)
+}
+
 test "fruit that's too hot and too dry in every row calls for shorter intervals" with scenarios {
   given = plan_at(air: 80.0, fruit_limit: 68.0, from: 35, to: 40, step: 5)
   stdout = """
