@@ -40,6 +40,13 @@ fn from_trials(limits: Limits, trials: [Trial]) -> Advice? {
     }
   }
 
+  // Nor to add heat or fresh air when the burner has no more to give.
+  claim if result is some(advice) and asks_more_of_the_burner(advice) {
+    any trial in trials {
+      is_longest_settled(trials, trial) and not trial.is_burner_at_limit
+    }
+  }
+
   // Nor are they sent to look above an interval that overheats the fruit before it's too dry.
   claim if result is some(:try_between(shorter, _)) {
     every trial in trials {
@@ -126,8 +133,22 @@ spec fn calls_for_cooler_air(limits: Limits, trial: Trial) -> Bool {
     and every exit in trial.sizes { exit.moisture_percent >= limits.min_moisture_percent }
 }
 
+spec fn is_longest_settled(trials: [Trial], longest: Trial) -> Bool {
+  longest.is_steady and every trial in trials {
+    if trial.is_steady { trial.minutes <= longest.minutes }
+  }
+}
+
 // Every case is listed, so that new advice has to be put on one side or the other.
 spec fn adds_heat_or_time(advice: Advice) -> Bool {
+  match advice {
+    :try_longer => true
+    :goes_in_too_hot | :goes_in_too_dry => false
+    :cool_the_air | :try_between(_, _) | :sort_the_sizes | :try_shorter => false
+  }
+}
+
+spec fn asks_more_of_the_burner(advice: Advice) -> Bool {
   match advice {
     :try_longer => true
     :goes_in_too_hot | :goes_in_too_dry => false
@@ -146,6 +167,8 @@ pub fn Advice.sentence(self) -> Text {
   claim (self == :sort_the_sizes) == result.contains("Dry them apart")
   claim (self == :try_shorter) == result.contains("shorter intervals")
   claim adds_heat_or_time(self) == (result.contains("more heat") or result.contains("longer"))
+  claim asks_more_of_the_burner(self)
+    == (result.contains("more heat") or result.contains("fresh air"))
   claim if self is :try_between(shorter, longer) {
     result.ends_with(
       "between " + signed_decimal(shorter) + " and " + signed_decimal(longer) + " minutes."
