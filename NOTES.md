@@ -36,6 +36,8 @@
     `max_fruit_celsius`.
 19. No plan is simulated whose `reused_percent`, `relative_humidity_percent` or `efficiency_percent` is
     above 0 and below 1, or whose `pressure_kpa` is below 50 or above 110.
+20. The advice is never more heat or more fresh air when the burner is at its limit: that is, when it
+    gave its full `max_output_kw` throughout the last interval of the longest row that settled.
 
 ## Other rules
 The owner has settled these:
@@ -86,6 +88,7 @@ The rest:
      interval may work.
   4. Whatever else the rows that settled point to. There's no advice if none settled, or if the fruit
      goes from too wet to too dry in one minute.
+- A `max_output_kw` of 0 is always at its limit, even if the air needs no heat.
 - The first two depend on the plan alone, so they're given even if no row settled. Such a plan is still
   simulated, and if an interval works, it's recommended with no advice.
 - KG is written as a decimal number, and may have an exponent, as in `5e3`. If `--lot` is given twice,

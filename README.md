@@ -28,7 +28,9 @@ Each cart loses 87.50 kg of water, and the air carries off 87.50 kg.
 
 The figures are for steady running, round the clock. Peak is the hottest that any fruit gets, output
 is dried fruit, and `m3/t` is fuel for a tonne of it. If no interval works, it usually suggests what
-to try, or says that the fruit is already too hot or too dry as it goes in.
+to try, or says that the fruit is already too hot or too dry as it goes in. If the fruit stays too wet
+though the burner gives its full `max_output_kw` throughout the longest interval that settled, it
+suggests longer intervals or a stronger burner.
 
 The first and last carts of a run can get far hotter than Peak. So if `air_celsius` is above
 `max_fruit_celsius`, a recommendation without `--lot` ends with this line, and still exits with 0:
@@ -184,6 +186,9 @@ writing a time as h:mm, and lining up its columns.
   and none too dry.
 - It never says "more heat" or "longer" if a row that settled is too hot. It never says to look
   between two intervals if the shorter is too hot with no size too dry.
+- It never says "more heat" or "fresh air" if the longest row that settled is marked as having its
+  burner at the limit, and says that the burner is at its limit only if that row is. That the mark
+  comes from the row's last interval is only tested.
 - Other advice is only given if the rows show its reason, such as a wet row and a longer, dry one to
   look between. That it's given whenever they do, and which comes first, are only tested.
 

@@ -10,6 +10,7 @@ pub type Advice =
   | try_between(Minutes, Minutes)
   | sort_the_sizes
   | try_longer
+  | try_stronger_burner
   | try_shorter
 
 // Trouble that's there before the fruit goes in comes first, since the rows would only mislead.
@@ -70,7 +71,13 @@ fn from_trials(limits: Limits, trials: [Trial]) -> Advice? {
     any trial in trials { ends_wet(limits, trial) and ends_dry(limits, trial) }
   }
 
-  claim if result == :try_longer {
+  claim if result == :try_stronger_burner {
+    any trial in trials {
+      is_longest_settled(trials, trial) and trial.is_burner_at_limit
+    }
+  }
+
+  claim if result == :try_longer or result == :try_stronger_burner {
     every trial in trials {
       if trial.is_steady { ends_wet(limits, trial) and not ends_dry(limits, trial) }
     }
@@ -83,7 +90,7 @@ fn from_trials(limits: Limits, trials: [Trial]) -> Advice? {
   }
 
   steady = trials.filter(trial => trial.is_steady)
-  if steady.is_empty() { return none }
+  longest = try steady.max_by(trial => trial.minutes)
 
   // A row that's also too dry doesn't count, since a shorter interval may work.
   if steady.any(trial => shows(limits, trial, :too_hot) and not shows(limits, trial, :too_dry)) {
@@ -104,7 +111,7 @@ fn from_trials(limits: Limits, trials: [Trial]) -> Advice? {
   }
 
   if not is_wet.has(false) {
-    :try_longer
+    if longest.is_burner_at_limit { :try_stronger_burner } else { :try_longer }
   } else if not is_dry.has(false) {
     :try_shorter
   } else {
@@ -142,7 +149,7 @@ spec fn is_longest_settled(trials: [Trial], longest: Trial) -> Bool {
 // Every case is listed, so that new advice has to be put on one side or the other.
 spec fn adds_heat_or_time(advice: Advice) -> Bool {
   match advice {
-    :try_longer => true
+    :try_longer | :try_stronger_burner => true
     :goes_in_too_hot | :goes_in_too_dry => false
     :cool_the_air | :try_between(_, _) | :sort_the_sizes | :try_shorter => false
   }
@@ -151,7 +158,7 @@ spec fn adds_heat_or_time(advice: Advice) -> Bool {
 spec fn asks_more_of_the_burner(advice: Advice) -> Bool {
   match advice {
     :try_longer => true
-    :goes_in_too_hot | :goes_in_too_dry => false
+    :goes_in_too_hot | :goes_in_too_dry | :try_stronger_burner => false
     :cool_the_air | :try_between(_, _) | :sort_the_sizes | :try_shorter => false
   }
 }
@@ -166,6 +173,7 @@ pub fn Advice.sentence(self) -> Text {
   claim (self == :cool_the_air) == result.ends_with("Try cooler air.")
   claim (self == :sort_the_sizes) == result.contains("Dry them apart")
   claim (self == :try_shorter) == result.contains("shorter intervals")
+  claim (self == :try_stronger_burner) == result.contains("the burner is at its limit")
   claim adds_heat_or_time(self) == (result.contains("more heat") or result.contains("longer"))
   claim asks_more_of_the_burner(self)
     == (result.contains("more heat") or result.contains("fresh air"))
@@ -185,6 +193,7 @@ pub fn Advice.sentence(self) -> Text {
     :sort_the_sizes =>
       "Some sizes are too dry while others are still too wet. Dry them apart, or reuse more air."
     :try_longer => "The fruit stays too wet. Try longer intervals, more heat or more fresh air."
+    :try_stronger_burner => "The fruit stays too wet, and the burner is at its limit. Try longer intervals or a stronger burner."
     :try_shorter => "The fruit gets too dry. Try shorter intervals or less heat."
   }
 }

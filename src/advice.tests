@@ -25,6 +25,26 @@ test "a hot row calls for cooler air ahead of an earlier row's advice, unless it
   expect advice_for([wet(30), Trial { ..hot, is_steady: false }]) == :try_longer
 }
 
+fn at_limit(trial: Trial) -> Trial { Trial { ..trial, is_burner_at_limit: true } }
+
+test "the longest row that settled says whether the burner is at its limit" {
+  expect advice_for([wet(30), at_limit(wet(40))]) == :try_stronger_burner
+  expect advice_for([at_limit(wet(30)), wet(40)]) == :try_longer
+
+  unsettled = Trial { ..wet(40), is_steady: false }
+  expect advice_for([at_limit(wet(30)), unsettled]) == :try_stronger_burner
+  expect advice_for([wet(30), at_limit(unsettled)]) == :try_longer
+}
+
+test "a burner at its limit changes no other advice" {
+  trials = [
+    each(wet(30), dry(30)),
+    each(dry(40), made_up_trial(40, [17.0, 26.0]), made_up_trial(40, [20.0, 26.0], 70.0)),
+  ]
+
+  expect advice_for(trials.map(at_limit)) == advice_for(trials)
+}
+
 // The example's limits are 68 °C and 18%.
 fn going_in_at(celsius: Celsius, moisture_percent: PartialPercent) -> Plan {
   var changed = example_plan()
