@@ -632,9 +632,45 @@ test "a start that leaves some carts too wet isn't recommended" with scenarios {
     This lot is not workable. Carts outside the limits: 2 of 7.
     The lot takes 7 h 20 min, and gives 1493 kg of dried fruit for 84.3 m3 of fuel.
     The fruit loses 607 kg of water, and the air gains 607 kg.
+    Some carts stay too wet. Try starting with fewer than 6 carts.
 
     """
   expect_lot("2100 --start 6", given, exit_code: 1, stdout)
+}
+
+test "a smaller start is advised after cooler air, and counts the carts that fitted"
+    with scenarios {
+  set_time_limit(120s)
+  var given = plan_at(air: 65.0, fruit_limit: 60.0, from: 50, to: 50, step: 5)
+  given.tunnel.air_direction = :with_carts
+  stdout = """
+    Push  Stay    small   medium    large  Peak  Output    Fuel  Fuel  Verdict
+     min     h  % water  % water  % water    °C  kg/day  m3/day  m3/t
+      50   8.3     19.6     22.3     24.5  53.0    6108   307.8  50.4  workable
+
+    Cart   Load    In    Out    small   medium    large  Peak  Verdict
+             kg  h:mm   h:mm  % water  % water  % water    °C
+       1  300.0  0:00   8:20     21.9     24.5     26.7  55.3  too wet: large
+       2  300.0  0:00   8:20     20.7     23.4     25.7  56.4  too wet: large
+       3  300.0  0:00   8:20     19.6     22.4     24.7  57.4  workable
+       4  300.0  0:00   8:20     18.4     21.3     23.8  58.4  workable
+       5  300.0  0:00   8:20     17.4     20.3     22.8  59.4  too dry: small
+       6  300.0  0:00   8:20     16.3     19.3     21.9  60.2  too dry: small; too hot: small
+       7  300.0  0:00   8:20     15.3     18.4     21.0  61.1  too dry: small; too hot: small, medium, large
+       8  300.0  0:00   8:20     14.4     17.5     20.1  61.9  too dry: small, medium; too hot: small, medium, large
+       9  300.0  0:00   8:20     13.5     16.6     19.3  62.6  too dry: small, medium; too hot: small, medium, large
+      10  300.0  0:00   8:20     12.6     15.7     18.4  63.3  too dry: small, medium; too hot: small, medium, large
+      11  300.0  8:20  13:35     19.7     22.6     25.0  60.8  too hot: small, medium, large
+      12  300.0  8:20  13:35     18.6     21.6     24.0  62.0  too hot: small, medium, large
+
+    This lot is not workable. Carts outside the limits: 10 of 12.
+    The lot takes 13 h 35 min, and gives 2485 kg of dried fruit for 154.7 m3 of fuel.
+    The fruit loses 1115 kg of water, and the air gains 1115 kg.
+    Some carts overheat. Try cooler air.
+    Some carts stay too wet. Try starting with fewer than 10 carts.
+
+    """
+  expect_lot("3600 --start 12", given, exit_code: 1, stdout)
 }
 
 test "a lot may start with several carts when the air runs with them" with scenarios {
