@@ -18,7 +18,8 @@ pub spec fn is_truthful_of_lot(
 }
 
 // The ending recommends the lot, or else counts the carts that are outside the limits. Then come
-// the totals, and advice just if some fruit overheats.
+// the totals, cooler air just if some fruit overheats, and a smaller start just if some stays too
+// wet and the start could be smaller.
 spec fn is_true_lot_ending(ending: [u8], plan: Plan, schedule: Schedule) -> Bool {
   outside = schedule.stays.count(stay => not verdict.are_within(plan.limits, stay.sizes))
   noun = if schedule.interval == 1 { " minute" } else { " minutes" }
@@ -44,8 +45,20 @@ spec fn is_true_lot_ending(ending: [u8], plan: Plan, schedule: Schedule) -> Bool
     every exit in stay.sizes { exit.peak_celsius <= plan.limits.max_fruit_celsius }
   }
 
-  last = if stays_cool { "" } else { "Some carts overheat. Try cooler air.\n" }
-  ending == first + lot_totals(plan, schedule).bytes + last
+  gets_dry = every stay in schedule.stays {
+    every exit in stay.sizes { exit.moisture_percent <= plan.limits.max_moisture_percent }
+  }
+
+  on_heat = if stays_cool { "" } else { "Some carts overheat. Try cooler air.\n" }
+  on_start = if gets_dry or together <= 1 {
+    ""
+  } else {
+    "Some carts stay too wet. Try starting with fewer than "
+      + signed_decimal(together)
+      + " carts.\n"
+  }
+
+  ending == first + lot_totals(plan, schedule).bytes + on_heat + on_start
 }
 
 fn timetable(plan: Plan, schedule: Schedule) -> Text {
