@@ -105,6 +105,8 @@ Recommended: start with 4 carts, and put each in and take it out at its time.
   free. Later carts keep their own turns. So go by the In column, and not by the interval.
 - The interval is chosen, and carts come out and are judged, as above. A cart's full stay counts from
   when it goes in. Too large a start leaves some carts too wet after it, and the lot isn't workable.
+- If some cart leaves too wet and more than one went in at 0:00, the last line suggests starting with
+  fewer than went in then. It follows any line about overheating.
 
 ## The plan
 Copy examples/malatya.json and change it. Its constants are plausible but not measured, so fit them
@@ -209,7 +211,8 @@ writing a time as h:mm, and lining up its columns.
 - Each cart has a row with its own number, load, times, moistures and verdict.
 - The lot is recommended, with exit code 0, exactly when every size on every cart leaves within the
   moisture range without overheating. Otherwise the report counts the carts that don't, and the code
-  is 1. It suggests cooler air exactly when some cart is too hot.
+  is 1. It suggests cooler air exactly when some cart is too hot, and a smaller start exactly when some
+  cart is too wet and more than one went in at 0:00.
 - The recommendation gives the number of carts that went in at 0:00 if that's more than one, and the
   interval otherwise.
 

@@ -126,12 +126,17 @@ fn lot_ending(plan: Plan, schedule: Schedule) -> Text {
     "This lot is not workable. Carts outside the limits: {outside} of {schedule.stays.size}.\n"
   }
 
-  overheats = schedule.stays.any(stay => {
-    stay.sizes.any(exit => verdict.has_fault(plan.limits, exit, :too_hot))
-  })
+  var ending = "{first}{lot_totals(plan, schedule)}"
+  if some_cart_is(plan, schedule, :too_hot) { ending.add("Some carts overheat. Try cooler air.\n") }
+  if some_cart_is(plan, schedule, :too_wet) and together > 1 {
+    ending.add("Some carts stay too wet. Try starting with fewer than {together} carts.\n")
+  }
 
-  last = if overheats { "Some carts overheat. Try cooler air.\n" } else { "" }
-  "{first}{lot_totals(plan, schedule)}{last}"
+  ending
+}
+
+fn some_cart_is(plan: Plan, schedule: Schedule, fault: Fault) -> Bool {
+  schedule.stays.any(stay => stay.sizes.any(exit => verdict.has_fault(plan.limits, exit, fault)))
 }
 
 fn lot_totals(plan: Plan, schedule: Schedule) -> Text {

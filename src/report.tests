@@ -206,6 +206,18 @@ test "a lot that starts with several carts says how many, if it's workable" {
   expect lot_ending(example_plan(), schedule).starts_with(first_line)
 }
 
+test "a smaller start is advised just if some cart is too wet, and several went in at 0:00" {
+  moisture = each(17.9, 25.0, 25.04)
+  together = each(1..=3)
+  var schedule = made_up_schedule(40, List.filled(3, exits([20.0, 20.0, 20.0])))
+  schedule.stays[each(0..3)].sizes[1].moisture_percent = moisture
+  for edit stay in schedule.stays[..together] { stay.in_minute = 0 }
+
+  advice = "Some carts stay too wet. Try starting with fewer than {together} carts."
+  expect lot_ending(example_plan(), schedule).lines()[3..].join("\n")
+    == if moisture > 25.0 and together > 1 { advice } else { "" }
+}
+
 expect [whole(-0.3), whole(0.3), whole(-10.26)] == ["0", "0", "-10"]
 
 type CartRows = List<Row> where not it.is_empty()

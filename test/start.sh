@@ -8,6 +8,7 @@ code=0
 # A tunnel that's full of wet carts can't dry them all within their stay.
 [ "$code" = 1 ]
 grep -F 'This lot is not workable.' out
+[ "$(tail -n 1 out)" = 'Some carts stay too wet. Try starting with fewer than 10 carts.' ]
 
 grep ':[0-9][0-9] ' out > rows
 [ "$(wc -l < rows)" = 1000 ]
