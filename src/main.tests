@@ -116,6 +116,23 @@ test "one hot row calls for cooler air, though another is only too wet" with sce
   expect_nothing_works(given, stdout)
 }
 
+test "fruit that goes from too wet to too hot calls for smaller steps first" with scenarios {
+  var given = plan_at(air: 65.0, fruit_limit: 62.3, from: 30, to: 60, step: 15)
+  given.limits.min_moisture_percent = 15.0
+  stdout = """
+    Push  Stay    small   medium    large  Peak  Output    Fuel  Fuel  Verdict
+     min     h  % water  % water  % water    °C  kg/day  m3/day  m3/t
+      30   5.0     24.9     27.3     29.2  60.7   10879   382.5  35.2  too wet: medium, large
+      45   7.5     17.4     20.4     22.8  62.5    6624   340.4  51.4  too hot: small
+      60  10.0     12.3     15.2     17.9  63.5    4670   308.7  66.1  too dry: small; too hot: small, medium, large
+
+    No interval that was tried is workable.
+    The fruit goes from too wet to too hot. Try smaller steps between 30 and 45 minutes, or else cooler air.
+
+    """
+  expect_nothing_works(given, stdout)
+}
+
 test "cooler air comes before drying the sizes apart" with scenarios {
   var given = plan_at(air: 65.0, fruit_limit: 60.0, from: 30, to: 40, step: 10)
   given.fruit.sizes = uneven_sizes
