@@ -34,6 +34,13 @@ pub fn suggest(plan: Plan, trials: [Trial]) -> Advice? {
 fn from_trials(limits: Limits, trials: [Trial]) -> Advice? {
   claim (result == :cool_the_air) == any trial in trials { calls_for_cooler_air(limits, trial) }
 
+  // Cooler air is never the only advice where an interval that wasn't tried may work.
+  claim if result == :cool_the_air and are_distinct(trials) {
+    every wet in trials {
+      every hot in trials { not goes_from_wet_to_hot(limits, trials, wet, hot) }
+    }
+  }
+
   // The packer is never told to add heat or time when fruit is already too hot.
   claim if result is some(advice) and adds_heat_or_time(advice) {
     every trial in trials {
@@ -138,6 +145,31 @@ spec fn calls_for_cooler_air(limits: Limits, trial: Trial) -> Bool {
   trial.is_steady
     and not stays_cool(limits, trial)
     and every exit in trial.sizes { exit.moisture_percent >= limits.min_moisture_percent }
+}
+
+// `hot` is the shortest row that calls for cooler air, and isn't too wet. `wet` is the settled row
+// just before it, and is too wet and nothing else. There's a minute to try between them.
+spec fn goes_from_wet_to_hot(limits: Limits, trials: [Trial], wet: Trial, hot: Trial) -> Bool {
+  calls_for_cooler_air(limits, hot)
+    and not ends_wet(limits, hot)
+    and ends_wet(limits, wet)
+    and not ends_dry(limits, wet)
+    and stays_cool(limits, wet)
+    and hot.minutes - wet.minutes > 1
+    and every trial in trials {
+      if trial.is_steady and trial.minutes < hot.minutes {
+        trial.minutes <= wet.minutes and not calls_for_cooler_air(limits, trial)
+      }
+    }
+}
+
+// No interval was tried twice, as `trial.run_all` ensures.
+spec fn are_distinct(trials: [Trial]) -> Bool {
+  every one in trials {
+    every other in trials {
+      if one.minutes == other.minutes { identical(one, other) }
+    }
+  }
 }
 
 spec fn is_longest_settled(trials: [Trial], longest: Trial) -> Bool {
