@@ -85,7 +85,9 @@ The rest:
   2. That it goes in too dry, if its starting moisture is below `min_moisture_percent`.
   3. Cooler air, if any row that settled has some size too hot and none too dry, whether or not one is
      still too wet. A row that's too hot and has a size too dry doesn't call for it, since a shorter
-     interval may work.
+     interval may work. Smaller steps are advised ahead of it, between two rows, if the shortest row that
+     calls for it has no size too wet, and the settled row just before is too wet and nothing else, and
+     they're more than a minute apart.
   4. Whatever else the rows that settled point to. There's no advice if none settled, or if the fruit
      goes from too wet to too dry in one minute.
 - A `max_output_kw` of 0 is always at its limit, even if the air needs no heat.

@@ -184,8 +184,10 @@ writing a time as h:mm, and lining up its columns.
 - If the outside air is above the fruit's limit, the only advice is that the fruit goes in too hot.
   Failing that, if it starts below the moisture range, the only advice is that it goes in too dry.
   Neither is said of any other plan.
-- For any other plan, the advice is cooler air exactly when a row that settled has some size too hot
-  and none too dry.
+- For any other plan, the advice includes cooler air exactly when a row that settled has some size too
+  hot and none too dry. It first suggests smaller steps, between the shortest such row and the settled
+  row before it, exactly when the earlier is only too wet, the later is only too hot, and they're more
+  than a minute apart.
 - It never says "more heat" or "longer" if a row that settled is too hot. It never says to look
   between two intervals if the shorter is too hot with no size too dry.
 - It never says "more heat" or "fresh air" if the longest row that settled is marked as having its

@@ -7,6 +7,7 @@ pub type Advice =
   | goes_in_too_hot
   | goes_in_too_dry
   | cool_the_air
+  | try_between_or_cool(Minutes, Minutes)
   | try_between(Minutes, Minutes)
   | sort_the_sizes
   | try_longer
@@ -32,7 +33,8 @@ pub fn suggest(plan: Plan, trials: [Trial]) -> Advice? {
 
 // The trials come shortest first. Returns none if they point nowhere.
 fn from_trials(limits: Limits, trials: [Trial]) -> Advice? {
-  claim (result == :cool_the_air) == any trial in trials { calls_for_cooler_air(limits, trial) }
+  claim (result is some(:cool_the_air | :try_between_or_cool(_, _)))
+    == any trial in trials { calls_for_cooler_air(limits, trial) }
 
   // Cooler air is never the only advice where an interval that wasn't tried may work.
   claim if result == :cool_the_air and are_distinct(trials) {
@@ -56,7 +58,7 @@ fn from_trials(limits: Limits, trials: [Trial]) -> Advice? {
   }
 
   // Nor are they sent to look above an interval that overheats the fruit before it's too dry.
-  claim if result is some(:try_between(shorter, _)) {
+  claim if result is some(:try_between(shorter, _) | :try_between_or_cool(shorter, _)) {
     every trial in trials {
       if trial.minutes == shorter { not calls_for_cooler_air(limits, trial) }
     }
@@ -72,6 +74,16 @@ fn from_trials(limits: Limits, trials: [Trial]) -> Advice? {
   // Nor is any other advice given without its reason.
   claim if result is not none {
     any trial in trials { trial.is_steady }
+  }
+
+  claim if result is some(:try_between_or_cool(shorter, longer)) {
+    any wet in trials {
+      any hot in trials {
+        wet.minutes == shorter
+          and hot.minutes == longer
+          and goes_from_wet_to_hot(limits, trials, wet, hot)
+      }
+    }
   }
 
   claim if result == :sort_the_sizes {
@@ -100,8 +112,18 @@ fn from_trials(limits: Limits, trials: [Trial]) -> Advice? {
   longest = try steady.max_by(trial => trial.minutes)
 
   // A row that's also too dry doesn't count, since a shorter interval may work.
-  if steady.any(trial => shows(limits, trial, :too_hot) and not shows(limits, trial, :too_dry)) {
-    return :cool_the_air
+  hot_rows =
+    steady.filter(trial => shows(limits, trial, :too_hot) and not shows(limits, trial, :too_dry))
+  if hot_rows.min_by(trial => trial.minutes) is some(hot) {
+    earlier = steady.filter(trial => trial.minutes < hot.minutes)
+    before = earlier.max_by(trial => trial.minutes) else return :cool_the_air
+
+    // An interval between these two may dry the fruit before it overheats.
+    has_room = shows_only(limits, before, :too_wet)
+      and shows_only(limits, hot, :too_hot)
+      and hot.minutes - before.minutes > 1
+    prove has_room == goes_from_wet_to_hot(limits, trials, before, hot)
+    return if has_room { :try_between_or_cool(before.minutes, hot.minutes) } else { :cool_the_air }
   }
 
   is_wet = steady.map(trial => shows(limits, trial, :too_wet))
@@ -182,7 +204,7 @@ spec fn is_longest_settled(trials: [Trial], longest: Trial) -> Bool {
 spec fn adds_heat_or_time(advice: Advice) -> Bool {
   match advice {
     :try_longer | :try_stronger_burner => true
-    :goes_in_too_hot | :goes_in_too_dry => false
+    :goes_in_too_hot | :goes_in_too_dry | :try_between_or_cool(_, _) => false
     :cool_the_air | :try_between(_, _) | :sort_the_sizes | :try_shorter => false
   }
 }
@@ -190,13 +212,17 @@ spec fn adds_heat_or_time(advice: Advice) -> Bool {
 spec fn asks_more_of_the_burner(advice: Advice) -> Bool {
   match advice {
     :try_longer => true
-    :goes_in_too_hot | :goes_in_too_dry | :try_stronger_burner => false
+    :goes_in_too_hot | :goes_in_too_dry | :try_between_or_cool(_, _) | :try_stronger_burner => false
     :cool_the_air | :try_between(_, _) | :sort_the_sizes | :try_shorter => false
   }
 }
 
 fn shows(limits: Limits, trial: Trial, fault: Fault) -> Bool {
   trial.sizes.any(exit => has_fault(limits, exit, fault))
+}
+
+fn shows_only(limits: Limits, trial: Trial, fault: Fault) -> Bool {
+  Fault.all.all(other => shows(limits, trial, other) == (other == fault))
 }
 
 pub fn Advice.sentence(self) -> Text {
@@ -215,12 +241,28 @@ pub fn Advice.sentence(self) -> Text {
     )
   }
 
+  claim if self is :try_between_or_cool(shorter, longer) {
+    result.ends_with(
+      "between "
+        + signed_decimal(shorter)
+        + " and "
+        + signed_decimal(longer)
+        + " minutes, or else cooler air."
+    )
+  }
+
   match self {
     :goes_in_too_hot =>
       "The fruit goes in hotter than its limit. Check the outside temperature and the limits."
     :goes_in_too_dry =>
       "The fruit goes in drier than the range. Check its starting moisture and the limits."
     :cool_the_air => "The fruit overheats by the time it's dry. Try cooler air."
+    :try_between_or_cool(shorter, longer) => {
+      start = "The fruit goes from too wet to too hot. Try smaller steps between "
+      end = " minutes, or else cooler air."
+      proof numbers_add_no_words(start, shorter, longer, end)
+      "{start}{shorter} and {longer}{end}"
+    }
     :try_between(shorter, longer) => "Try smaller steps between {shorter} and {longer} minutes."
     :sort_the_sizes =>
       "Some sizes are too dry while others are still too wet. Dry them apart, or reuse more air."
@@ -228,4 +270,29 @@ pub fn Advice.sentence(self) -> Text {
     :try_stronger_burner => "The fruit stays too wet, and the burner is at its limit. Try longer intervals or a stronger burner."
     :try_shorter => "The fruit gets too dry. Try shorter intervals or less heat."
   }
+}
+
+// Words without digits can only be found before, between or after the two numbers.
+proof fn numbers_add_no_words(start: [u8], shorter: Minutes, longer: Minutes, end: [u8]) {
+  claim every words: [u8] {
+    if has_no_digits(words)
+        and (start + signed_decimal(shorter) + " and " + signed_decimal(longer) + end).contains(
+          words
+        ) {
+      start.contains(words) or " and ".bytes.contains(words) or end.contains(words)
+    }
+  } by {
+    number_adds_no_words(start, shorter, " and ", words)
+    number_adds_no_words(start + signed_decimal(shorter) + " and ", longer, end, words)
+  }
+}
+
+proof fn number_adds_no_words(left: [u8], number: Minutes, right: [u8], words: [u8]) {
+  claim if has_no_digits(words) and (left + signed_decimal(number) + right).contains(words) {
+    left.contains(words) or right.contains(words)
+  }
+}
+
+spec fn has_no_digits(words: [u8]) -> Bool {
+  every byte in words { not '0' <= byte <= '9' }
 }

@@ -5,12 +5,14 @@ fn advice_for(trials: [Trial]) -> Advice? { suggest(example_plan(), trials) }
 
 fn wet(minutes: Minutes) -> Trial { made_up_trial(minutes, [24.0, 26.0]) }
 fn dry(minutes: Minutes) -> Trial { made_up_trial(minutes, [17.0, 19.0]) }
+fn hot(minutes: Minutes) -> Trial { made_up_trial(minutes, [20.0, 22.0], 70.0) }
 
 expect advice_for([wet(30), wet(40)]) == :try_longer
 expect advice_for([dry(30), dry(40)]) == :try_shorter
 expect advice_for([wet(20), wet(30), dry(40), dry(50)]) == :try_between(30, 40)
 expect advice_for([wet(30), made_up_trial(40, [17.0, 26.0]), dry(50)]) == :sort_the_sizes
-expect advice_for([wet(30), made_up_trial(40, [20.0, 22.0], 70.0), dry(50)]) == :cool_the_air
+expect advice_for([wet(30), hot(40), dry(50)]) == :try_between_or_cool(30, 40)
+expect advice_for([hot(40), dry(50)]) == :cool_the_air
 
 test "there's no advice where no minute is left to try, or nothing settled" {
   expect advice_for([wet(30), dry(31)]) is none
@@ -19,10 +21,24 @@ test "there's no advice where no minute is left to try, or nothing settled" {
 
 test "a hot row calls for cooler air ahead of an earlier row's advice, unless it never settled" {
   uneven = made_up_trial(30, [17.0, 26.0])
-  hot = made_up_trial(40, [20.0, 26.0], 70.0)
-  expect advice_for([uneven, hot]) == :cool_the_air
-  expect advice_for([uneven, Trial { ..hot, is_steady: false }]) == :sort_the_sizes
-  expect advice_for([wet(30), Trial { ..hot, is_steady: false }]) == :try_longer
+  hot_and_wet = made_up_trial(40, [20.0, 26.0], 70.0)
+  expect advice_for([uneven, hot_and_wet]) == :cool_the_air
+  expect advice_for([uneven, Trial { ..hot_and_wet, is_steady: false }]) == :sort_the_sizes
+  expect advice_for([wet(30), Trial { ..hot_and_wet, is_steady: false }]) == :try_longer
+}
+
+test "smaller steps go between the first hot row and the settled row before it" {
+  expect advice_for([wet(20), wet(30), hot(32), hot(50)]) == :try_between_or_cool(30, 32)
+  expect advice_for([wet(20), Trial { ..hot(30), is_steady: false }, hot(40)])
+    == :try_between_or_cool(20, 40)
+  expect advice_for([hot(20), wet(30), hot(40)]) == :cool_the_air
+}
+
+test "smaller steps need a minute between a row that's only wet and one that's only hot" {
+  expect advice_for([wet(30), hot(31)]) == :cool_the_air
+  expect advice_for([wet(30), made_up_trial(40, [20.0, 26.0], 70.0), hot(50)]) == :cool_the_air
+  expect advice_for([wet(20), each(dry(30), made_up_trial(30, [17.0, 26.0])), hot(40)])
+    == :cool_the_air
 }
 
 fn at_limit(trial: Trial) -> Trial { Trial { ..trial, is_burner_at_limit: true } }

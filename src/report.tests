@@ -141,7 +141,20 @@ test "the advice agrees with what the table says is too hot" (rows: List<Row>) {
   report = write(plan, unworkable, none)
   hot_rows = report.lines().filter(line => line.contains("too hot:"))
   advises_cooling = report.ends_with("The fruit overheats by the time it's dry. Try cooler air.\n")
-  expect advises_cooling == hot_rows.any(line => not line.contains("too dry:"))
+  advises_steps = report.contains("from too wet to too hot")
+  settled =
+    report.lines()[2..2 + unworkable.size].filter(line => not line.contains("never settled"))
+  first_hot =
+    settled.find_where(line => line.contains("too hot:") and not line.contains("too dry:"))
+
+  // A verdict with one fault has no semicolon, and these rows are at least 10 minutes apart.
+  has_room = first_hot is some(at)
+    and at > 0
+    and settled[at - 1].contains("too wet:")
+    and not settled[at - 1].contains(";")
+    and not settled[at].contains(";")
+  expect advises_steps == has_room
+  expect advises_cooling == (first_hot is not none and not has_room)
   if not hot_rows.is_empty() {
     expect not report.contains("more heat") and not report.contains("longer")
   }
