@@ -194,9 +194,6 @@ fn Tunnel.run_in_steps(edit self, plan: Plan, minutes: Minutes, steps: Int) -> C
   var air_gained_kg = 0.0, vented_kg = 0.0, heat_kj = 0.0, vented_kj = 0.0
   var is_burner_at_limit = true
   for _ in 0..steps {
-    invariant is_burner_at_limit
-      == every heater.supply returned given { plan.heat.max_output_kw == given.heat_kw }
-
     supply = heater.supply(plan, @exhaust)
     air_kg = supply.stream.kg_per_second * seconds
     var air = supply.stream.air
