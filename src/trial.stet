@@ -174,6 +174,9 @@ pub fn run(plan: Plan, minutes: Minutes, round_limit: Int = max_rounds) -> Trial
   _ = tunnel.push(plan)
   var latest = next_cart(edit tunnel, plan, minutes)
   for _ in 0..round_limit {
+    // So a steady result comes straight from the last round, whose claims say that it balances.
+    invariant not latest.is_steady
+
     latest = next_round(edit tunnel, plan, minutes, latest)
     if latest.is_steady { break }
   }
