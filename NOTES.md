@@ -1,12 +1,7 @@
 # Notes
 
 ## Open questions about the spec
-1. What should `--start` do when the tunnel is full? The ticket's times can put in more carts than
-   there are places, as they do in the example with `--lot 4400 --start 4`. Rule 2 outranks them, so
-   such a cart waits, and goes in at the minute that a place is free. The carts behind it keep their
-   own turns. Should they be put back too, to stay an interval apart?
-2. Should an N above the tunnel's places be refused? For now it counts as the number of places, for
-   the same reason. That many carts go in at 0:00, and the next one's turn is an interval later.
+None.
 
 ## Rules that must always hold
 1. Carts leave in the order that they went in.
@@ -58,6 +53,12 @@ The owner has settled these:
   fruit is wetter than that, and its skin drier.
 - A peak that's over the limit by any amount is too hot, even if only by rounding.
 - The error that's left from the time step is acceptable, so long as README.md says to leave a margin.
+- A cart whose turn comes while the tunnel is full waits for a place, and the carts behind it keep their
+  own turns. Only its time in the In column shows that it waited.
+- An N above the tunnel's places counts as the number of places. That many carts go in at 0:00, and the
+  next one's turn is an interval later.
+- A dot is always a decimal point, so `--lot 5.000` is 5 kg.
+- Two names that only look the same count as different, such as one written with combining marks.
 - `--help` may exit with 101 if its output is on a full disk.
 
 The rest:
@@ -69,6 +70,7 @@ The rest:
 - Any Unicode space at either end of a size's name is ignored when names are compared, such as a
   no-break space. Spaces inside a name count. Names print as they were written.
 - Temperatures in the plan have to be from 0 to 200 °C, where the formulas for water hold.
+- A number that's too small for a float, such as 1e-999, is read as 0, and isn't refused as a fraction.
 - An unknown field in the plan is an error, so that a misspelling can't fall back on a default.
 - The burner never cools. Air that's already above the set temperature goes in as it is.
 - Fruit that's cold or very dry takes up water from humid air. That warms it, so its peak can be

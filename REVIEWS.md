@@ -1,4 +1,6 @@
 # Reviews
+The owner has answered all ten points below. Points 1, 4, 5 and 6 are settled with no change. The
+others led to the warnings, advice and limits that README.md and NOTES.md now give.
 
 ## 2027-01-07, after `--start` was added (e3e5a89)
 **No bug was found.** "The example" is examples/malatya.json.
