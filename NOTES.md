@@ -73,6 +73,7 @@ The rest:
 - A number that's too small for a float, such as 1e-999, is read as 0, and isn't refused as a fraction.
 - An unknown field in the plan is an error, so that a misspelling can't fall back on a default.
 - The burner never cools. Air that's already above the set temperature goes in as it is.
+- A `max_output_kw` of 0 is always at its limit, even if the air needs no heat.
 - Fruit that's cold or very dry takes up water from humid air. That warms it, so its peak can be
   above the set temperature, by several degrees if most of the air is reused. The water that a cart
   loses can be negative.
@@ -92,7 +93,6 @@ The rest:
      they're more than a minute apart.
   4. Whatever else the rows that settled point to. There's no advice if none settled, or if the fruit
      goes from too wet to too dry in one minute.
-- A `max_output_kw` of 0 is always at its limit, even if the air needs no heat.
 - The first two depend on the plan alone, so they're given even if no row settled. Such a plan is still
   simulated, and if an interval works, it's recommended with no advice.
 - KG is written as a decimal number, and may have an exponent, as in `5e3`. If `--lot` is given twice,
