@@ -229,6 +229,7 @@ pub fn Advice.sentence(self) -> Text {
   claim (self == :goes_in_too_hot) == result.contains("goes in hotter")
   claim (self == :goes_in_too_dry) == result.contains("goes in drier")
   claim (self == :cool_the_air) == result.ends_with("Try cooler air.")
+  claim (self is :cool_the_air | :try_between_or_cool(_, _)) == result.contains("cooler air")
   claim (self == :sort_the_sizes) == result.contains("Dry them apart")
   claim (self == :try_shorter) == result.contains("shorter intervals")
   claim (self == :try_stronger_burner) == result.contains("the burner is at its limit")
