@@ -174,9 +174,6 @@ pub fn run(plan: Plan, minutes: Minutes, round_limit: Int = max_rounds) -> Trial
   _ = tunnel.push(plan)
   var latest = next_cart(edit tunnel, plan, minutes)
   for _ in 0..round_limit {
-    // So a steady result comes straight from the last round, whose claims say that it balances.
-    invariant not latest.is_steady
-
     latest = next_round(edit tunnel, plan, minutes, latest)
     if latest.is_steady { break }
   }
@@ -192,6 +189,7 @@ fn next_round(edit tunnel: Tunnel, plan: Plan, minutes: Minutes, earlier: Trial)
     result.minutes == minutes and result.sizes.size == plan.fruit.sizes.size
   }
 
+  claim if succeeds and result.is_steady { result.is_balanced(plan) }
   claim if succeeds { next_cart.calls.size == plan.tunnel.places }
   claim if succeeds {
     result.is_steady
