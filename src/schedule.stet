@@ -51,12 +51,12 @@ pub fn Schedule.carts_outside(self, limits: Limits) -> Int {
   @stays.count(stay => not verdict.has_no_fault(limits, stay.sizes))
 }
 
-// Rule 12 of NOTES.md.
+// Rule 3 of NOTES.md.
 pub spec fn Schedule.meets_limits(self, limits: Limits) -> Bool {
   every stay in @stays { verdict.are_within(limits, stay.sizes) }
 }
 
-// Rule 13 of NOTES.md, and the times: each of the lot's carts comes out once, in order.
+// Rule 1 of NOTES.md, and the times: each of the lot's carts comes out once, in order.
 pub spec fn Schedule.is_of(
   self,
   plan: Plan,
@@ -69,7 +69,7 @@ pub spec fn Schedule.is_of(
     and are_on_time(@stays, plan, interval, loads, start)
 }
 
-// Rule 16 of NOTES.md: a cart goes in at its turn, or else when the cart that had its place leaves.
+// Rule 7 of NOTES.md: a cart goes in at its turn, or else when the cart that had its place leaves.
 spec fn minute_to_go_in(
   stays: [Stay],
   plan: Plan,
@@ -107,7 +107,7 @@ spec fn none_left_early(stays: [Stay], plan: Plan, interval: Minutes) -> Bool {
   }
 }
 
-// Rule 14 of NOTES.md, for the figures that are reported.
+// Rule 5 of NOTES.md, for the figures that are reported.
 pub spec fn Schedule.is_balanced(self, plan: Plan) -> Bool {
   paid_kj = @fuel * plan.heat.kwh_per_fuel_unit * plan.heat.efficiency_percent / 100.0 * 3600.0
   found_kj = @air_gained_kj + @stays.sum(stay => stay.carried_off_kj)
@@ -125,7 +125,7 @@ pub fn run(plan: Plan, interval: Minutes, loads: Loads, start: Start = 1) -> Sch
   claim if succeeds { Tunnel.run_minute.calls.size == result.minutes() }
   claim before Tunnel.run_minute(_, used, length) { identical(used, plan) and length == interval }
 
-  // Rule 15 of NOTES.md: each minute is simulated with just the carts that the rows say are inside.
+  // Rule 8 of NOTES.md: each minute is simulated with just the carts that the rows say are inside.
   claim if succeeds {
     every Line.advance(ran) returned _ {
       every at, stay in result.stays {

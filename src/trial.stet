@@ -128,7 +128,7 @@ fn Trial.pays_for_its_heat(self, plan: Plan) -> Bool {
   (paid_kj - @carried_off_kj).abs() <= fuel_tolerance * heat_scale_kj(plan, paid_kj)
 }
 
-// Rules 5 and 6 of NOTES.md, for the figures that are reported.
+// Rule 5 of NOTES.md, for the figures that are reported.
 spec fn Trial.is_balanced(self, plan: Plan) -> Bool {
   load_kg = plan.tunnel.cart_load_kg
   paid_kj = @fuel * plan.heat.kwh_per_fuel_unit * plan.heat.efficiency_percent / 100.0 * 3600.0
