@@ -22,6 +22,28 @@ pub fn suggest(plan: Plan, trials: [Trial]) -> Advice? {
   claim (result == :goes_in_too_dry) == (is_dry and not is_hot)
   claim if not is_hot and not is_dry { result == from_trials(plan.limits, trials) }
 
+  // The rest is rule 10 of NOTES.md. The packer is never told to add heat or time when fruit is
+  // already too hot.
+  claim if result is some(advice) and adds_heat_or_time(advice) {
+    every trial in trials {
+      if trial.is_steady { stays_cool(plan.limits, trial) }
+    }
+  }
+
+  // Nor to add heat or fresh air when the burner has no more to give.
+  claim if result is some(advice) and adds_heat_or_fresh_air(advice) {
+    any trial in trials {
+      is_longest_settled(trials, trial) and not trial.is_burner_at_limit
+    }
+  }
+
+  // Nor are they sent to look above an interval that overheats the fruit before it's too dry.
+  claim if result is some(:try_between(shorter, _) | :try_between_or_cool(shorter, _)) {
+    every trial in trials {
+      if trial.minutes == shorter { not calls_for_cooler_air(plan.limits, trial) }
+    }
+  }
+
   if plan.outside.celsius > plan.limits.max_fruit_celsius {
     :goes_in_too_hot
   } else if plan.fruit.start_moisture_percent < plan.limits.min_moisture_percent {
@@ -31,120 +53,116 @@ pub fn suggest(plan: Plan, trials: [Trial]) -> Advice? {
   }
 }
 
-// The trials come shortest first. Returns none if they point nowhere.
+// The first advice that the rows that settled point to, if any. Rows are found by their minutes, so
+// the trials may come in any order.
 fn from_trials(limits: Limits, trials: [Trial]) -> Advice? {
+  claim if result is some(advice) { has_its_reason(limits, trials, advice) }
   claim (result is some(:cool_the_air | :try_between_or_cool(_, _)))
     == any trial in trials { calls_for_cooler_air(limits, trial) }
 
-  // Cooler air is never the only advice where an interval that wasn't tried may work.
-  claim if result == :cool_the_air and are_distinct(trials) {
-    every wet in trials {
-      every hot in trials { not goes_from_wet_to_hot(limits, trials, wet, hot) }
-    }
-  }
+  for_overheating(limits, trials)
+    else for_uneven_sizes(limits, trials)
+    else for_wet_to_dry(limits, trials)
+    else for_all_wet_or_all_dry(limits, trials)
+}
 
-  // The packer is never told to add heat or time when fruit is already too hot.
-  claim if result is some(advice) and adds_heat_or_time(advice) {
-    every trial in trials {
-      if trial.is_steady { stays_cool(limits, trial) }
-    }
-  }
+fn for_overheating(limits: Limits, trials: [Trial]) -> Advice? {
+  // A row that's also too dry doesn't count, since a shorter interval may work.
+  hot_rows = trials.filter(row => shows(limits, row, :too_hot) and not shows(limits, row, :too_dry))
+  hot = try hot_rows.min_by(row => row.minutes)
+  before = settled_before(trials, hot) else return :cool_the_air
 
-  // Nor to add heat or fresh air when the burner has no more to give.
-  claim if result is some(advice) and asks_more_of_the_burner(advice) {
-    any trial in trials {
-      is_longest_settled(trials, trial) and not trial.is_burner_at_limit
-    }
-  }
+  // An interval between these two may dry the fruit before it overheats.
+  has_room = shows_only(limits, before, :too_wet)
+    and shows_only(limits, hot, :too_hot)
+    and hot.minutes - before.minutes > 1
+  prove has_room == goes_from_wet_to_hot(limits, trials, before, hot)
+  if has_room { :try_between_or_cool(before.minutes, hot.minutes) } else { :cool_the_air }
+}
 
-  // Nor are they sent to look above an interval that overheats the fruit before it's too dry.
-  claim if result is some(:try_between(shorter, _) | :try_between_or_cool(shorter, _)) {
-    every trial in trials {
-      if trial.minutes == shorter { not calls_for_cooler_air(limits, trial) }
-    }
-  }
+fn for_uneven_sizes(limits: Limits, trials: [Trial]) -> Advice? {
+  is_uneven = trials.any(row => shows(limits, row, :too_wet) and shows(limits, row, :too_dry))
+  if is_uneven { :sort_the_sizes } else { none }
+}
 
-  // The two ends are intervals that were tried: one too wet, and a longer one too dry.
-  claim if result is some(:try_between(shorter, longer)) {
-    longer - shorter > 1
-      and (any trial in trials { trial.minutes == shorter and ends_wet(limits, trial) })
-      and any trial in trials { trial.minutes == longer and ends_dry(limits, trial) }
-  }
+fn for_wet_to_dry(limits: Limits, trials: [Trial]) -> Advice? {
+  dry_rows = trials.filter(row => is_dry_after_wet(limits, trials, row))
+  dry = try dry_rows.min_by(row => row.minutes)
+  wet = settled_before(trials, dry) else panic("it was chosen for the row before it")
+  :try_between(wet.minutes, dry.minutes)
+}
 
-  // Nor is any other advice given without its reason.
-  claim if result is not none {
-    any trial in trials { trial.is_steady }
-  }
+// Whether this row is too dry, the one before is too wet, and there's a minute to try between them.
+fn is_dry_after_wet(limits: Limits, trials: [Trial], row: Trial) -> Bool {
+  shows(limits, row, :too_dry)
+    and settled_before(trials, row) is some(before)
+    and shows(limits, before, :too_wet)
+    and row.minutes - before.minutes > 1
+}
 
-  claim if result is some(:try_between_or_cool(shorter, longer)) {
-    any wet in trials {
+fn for_all_wet_or_all_dry(limits: Limits, trials: [Trial]) -> Advice? {
+  settled = trials.filter(row => row.is_steady)
+  longest = try settled.max_by(row => row.minutes)
+  if settled.all(row => shows(limits, row, :too_wet)) {
+    if longest.is_burner_at_limit { :try_stronger_burner } else { :try_longer }
+  } else if settled.all(row => shows(limits, row, :too_dry)) {
+    :try_shorter
+  } else {
+    none
+  }
+}
+
+// The longest row that settled and is shorter than `later`.
+fn settled_before(trials: [Trial], later: Trial) -> Trial? {
+  trials.filter(row => row.is_steady and row.minutes < later.minutes).max_by(row => row.minutes)
+}
+
+// A row that never settled shows no fault, since its figures can't be trusted.
+fn shows(limits: Limits, trial: Trial, fault: Fault) -> Bool {
+  trial.is_steady and trial.sizes.any(exit => has_fault(limits, exit, fault))
+}
+
+fn shows_only(limits: Limits, trial: Trial, fault: Fault) -> Bool {
+  Fault.all.all(other => shows(limits, trial, other) == (other == fault))
+}
+
+// What the rows have to show for each piece of advice to be given.
+spec fn has_its_reason(limits: Limits, trials: [Trial], advice: Advice) -> Bool {
+  match advice {
+    // Only the plan can show these.
+    :goes_in_too_hot | :goes_in_too_dry => false
+
+    // Cooler air is never the only advice where an interval that wasn't tried may work.
+    :cool_the_air => (any trial in trials { calls_for_cooler_air(limits, trial) })
+      and if are_distinct(trials) {
+        every wet in trials {
+          every hot in trials { not goes_from_wet_to_hot(limits, trials, wet, hot) }
+        }
+      }
+
+    :try_between_or_cool(shorter, longer) => any wet in trials {
       any hot in trials {
         wet.minutes == shorter
           and hot.minutes == longer
           and goes_from_wet_to_hot(limits, trials, wet, hot)
       }
     }
-  }
 
-  claim if result == :sort_the_sizes {
-    any trial in trials { ends_wet(limits, trial) and ends_dry(limits, trial) }
-  }
+    :try_between(shorter, longer) => longer - shorter > 1
+      and (any trial in trials { trial.minutes == shorter and ends_wet(limits, trial) })
+      and any trial in trials { trial.minutes == longer and ends_dry(limits, trial) }
 
-  claim if result == :try_stronger_burner {
-    any trial in trials {
+    :sort_the_sizes => any trial in trials { ends_wet(limits, trial) and ends_dry(limits, trial) }
+
+    :try_longer => all_end_wet(limits, trials) and any trial in trials {
+      is_longest_settled(trials, trial) and not trial.is_burner_at_limit
+    }
+
+    :try_stronger_burner => all_end_wet(limits, trials) and any trial in trials {
       is_longest_settled(trials, trial) and trial.is_burner_at_limit
     }
-  }
 
-  claim if result == :try_longer or result == :try_stronger_burner {
-    every trial in trials {
-      if trial.is_steady { ends_wet(limits, trial) and not ends_dry(limits, trial) }
-    }
-  }
-
-  claim if result == :try_shorter {
-    every trial in trials {
-      if trial.is_steady { ends_dry(limits, trial) and not ends_wet(limits, trial) }
-    }
-  }
-
-  steady = trials.filter(trial => trial.is_steady)
-  longest = try steady.max_by(trial => trial.minutes)
-
-  // A row that's also too dry doesn't count, since a shorter interval may work.
-  hot_rows =
-    steady.filter(trial => shows(limits, trial, :too_hot) and not shows(limits, trial, :too_dry))
-  if hot_rows.min_by(trial => trial.minutes) is some(hot) {
-    earlier = steady.filter(trial => trial.minutes < hot.minutes)
-    before = earlier.max_by(trial => trial.minutes) else return :cool_the_air
-
-    // An interval between these two may dry the fruit before it overheats.
-    has_room = shows_only(limits, before, :too_wet)
-      and shows_only(limits, hot, :too_hot)
-      and hot.minutes - before.minutes > 1
-    prove has_room == goes_from_wet_to_hot(limits, trials, before, hot)
-    return if has_room { :try_between_or_cool(before.minutes, hot.minutes) } else { :cool_the_air }
-  }
-
-  is_wet = steady.map(trial => shows(limits, trial, :too_wet))
-  is_dry = steady.map(trial => shows(limits, trial, :too_dry))
-  for at in 0..steady.size {
-    if is_wet[at] and is_dry[at] { return :sort_the_sizes }
-  }
-
-  for at in 1..steady.size {
-    (shorter, longer) = (steady[at - 1].minutes, steady[at].minutes)
-    if is_wet[at - 1] and is_dry[at] and longer - shorter > 1 {
-      return :try_between(shorter, longer)
-    }
-  }
-
-  if not is_wet.has(false) {
-    if longest.is_burner_at_limit { :try_stronger_burner } else { :try_longer }
-  } else if not is_dry.has(false) {
-    :try_shorter
-  } else {
-    none
+    :try_shorter => all_end_dry(limits, trials) and any trial in trials { trial.is_steady }
   }
 }
 
@@ -160,6 +178,18 @@ spec fn ends_wet(limits: Limits, trial: Trial) -> Bool {
 spec fn ends_dry(limits: Limits, trial: Trial) -> Bool {
   trial.is_steady
     and not every exit in trial.sizes { exit.moisture_percent >= limits.min_moisture_percent }
+}
+
+spec fn all_end_wet(limits: Limits, trials: [Trial]) -> Bool {
+  every trial in trials {
+    if trial.is_steady { ends_wet(limits, trial) and not ends_dry(limits, trial) }
+  }
+}
+
+spec fn all_end_dry(limits: Limits, trials: [Trial]) -> Bool {
+  every trial in trials {
+    if trial.is_steady { ends_dry(limits, trial) and not ends_wet(limits, trial) }
+  }
 }
 
 // It settled, with some size too hot and none too dry.
@@ -209,20 +239,12 @@ spec fn adds_heat_or_time(advice: Advice) -> Bool {
   }
 }
 
-spec fn asks_more_of_the_burner(advice: Advice) -> Bool {
+spec fn adds_heat_or_fresh_air(advice: Advice) -> Bool {
   match advice {
     :try_longer => true
     :goes_in_too_hot | :goes_in_too_dry | :try_between_or_cool(_, _) | :try_stronger_burner => false
     :cool_the_air | :try_between(_, _) | :sort_the_sizes | :try_shorter => false
   }
-}
-
-fn shows(limits: Limits, trial: Trial, fault: Fault) -> Bool {
-  trial.sizes.any(exit => has_fault(limits, exit, fault))
-}
-
-fn shows_only(limits: Limits, trial: Trial, fault: Fault) -> Bool {
-  Fault.all.all(other => shows(limits, trial, other) == (other == fault))
 }
 
 pub fn Advice.sentence(self) -> Text {
@@ -234,7 +256,7 @@ pub fn Advice.sentence(self) -> Text {
   claim (self == :try_shorter) == result.contains("shorter intervals")
   claim (self == :try_stronger_burner) == result.contains("the burner is at its limit")
   claim adds_heat_or_time(self) == (result.contains("more heat") or result.contains("longer"))
-  claim asks_more_of_the_burner(self)
+  claim adds_heat_or_fresh_air(self)
     == (result.contains("more heat") or result.contains("fresh air"))
   claim if self is :try_between(shorter, longer) {
     result.ends_with(

@@ -41,6 +41,18 @@ test "smaller steps need a minute between a row that's only wet and one that's o
     == :cool_the_air
 }
 
+test "smaller steps go in the shortest gap from too wet to too dry that has a minute to try" {
+  expect advice_for([wet(20), dry(30), wet(40), dry(50)]) == :try_between(20, 30)
+  expect advice_for([wet(20), dry(21), wet(40), dry(50)]) == :try_between(40, 50)
+  expect advice_for([wet(20), Trial { ..wet(30), is_steady: false }, dry(40)])
+    == :try_between(20, 40)
+}
+
+test "the order of the trials makes no difference" {
+  trials = [wet(20), wet(30), each(wet(40), dry(40), hot(40)), each(wet(50), dry(50), hot(50))]
+  expect advice_for(trials.reversed()) == advice_for(trials)
+}
+
 fn at_limit(trial: Trial) -> Trial { Trial { ..trial, is_burner_at_limit: true } }
 
 test "the longest row that settled says whether the burner is at its limit" {
