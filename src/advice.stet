@@ -281,6 +281,8 @@ pub fn Advice.sentence(self) -> Text {
       "The fruit goes in drier than the range. Check its starting moisture and the limits."
     :cool_the_air => "The fruit overheats by the time it's dry. Try cooler air."
     :try_between_or_cool(shorter, longer) => {
+      // The claims above say which words a sentence lacks. This one has numbers in it, and is too
+      // long for the prover to search unaided. So its words are named, to pass them to the lemma.
       start = "The fruit goes from too wet to too hot. Try smaller steps between "
       end = " minutes, or else cooler air."
       proof numbers_add_no_words(start, shorter, longer, end)
