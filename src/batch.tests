@@ -1,11 +1,7 @@
-import ./samples { example_plan }
+import ./samples { example_plan, fruit_heat_kj }
 
 fn small_fruit(plan: Plan) -> Batch {
   Batch.new(plan, plan.fruit.sizes[0], plan.tunnel.cart_load_kg)
-}
-
-fn heat_kj(batch: Batch) -> F64 {
-  (1.5 * batch.dry_kg + 4.186 * batch.water_kg()) * batch.celsius
 }
 
 test "a batch is its size's share of the load" {
@@ -34,7 +30,7 @@ test "the air gains the water and the heat that the fruit loses" {
     1e-9,
   )
   expect (air_kg * (leaving.enthalpy() - air.enthalpy())).is_near(
-    heat_kj(before) - heat_kj(after),
+    fruit_heat_kj([before]) - fruit_heat_kj([after]),
     1e-6,
   )
   expect leaving.relative_humidity(90.5) <= 1.0 + 1e-6

@@ -1,4 +1,5 @@
-import ./plan { Minutes, Plan }
+import ./batch { Batch }
+import ./plan { FruitSize, Minutes, Plan, Sizes }
 import ./trial { Exit, Trial }
 
 pub const example: [u8] = embed "../examples/malatya.json"
@@ -35,4 +36,26 @@ pub fn made_up_trial(minutes: Minutes, moistures: [F64], peak_celsius: F64 = 60.
     carried_off_kj: 293_760.0,
     is_burner_at_limit: false,
   }
+}
+
+// A load that's all of one size.
+pub fn one_size(diameter_mm: F64 = 27.0) -> Sizes {
+  [FruitSize { name: "one", diameter_mm, share_percent: 100.0 }]
+}
+
+// A generated test draws one of these for each setting that it varies.
+pub type Level = low | usual | high
+
+pub fn Level.of<T: Plain>(self, low: T, usual: T, high: T) -> T {
+  match self {
+    :low => low
+    :usual => usual
+    :high => high
+  }
+}
+
+// The heat in this fruit, from 0 °C. It's worked out here, to check `Batch.stored_kj` and not use
+// it.
+pub fn fruit_heat_kj(batches: [Batch]) -> F64 {
+  batches.sum(batch => (1.5 * batch.dry_kg + 4.186 * batch.water_kg()) * batch.celsius)
 }

@@ -1,6 +1,6 @@
 import ./model
-import ./plan { Direction, FruitSize }
-import ./samples { example_plan, short_plan }
+import ./plan { Direction }
+import ./samples { Level, example_plan, one_size, short_plan }
 
 fn times(schedule: Schedule) -> List<(Int, Int)> {
   schedule.stays.map(stay => (stay.in_minute, stay.out_minute))
@@ -80,27 +80,32 @@ test "fuel that's too much to count gives no answer" {
 }
 
 type Few = Int where 1 <= it <= 4
-type Choice = Int where 0 <= it <= 2
 
 test "at any setting, a lot fits in the tunnel, and its water and heat are found in the air" (
   places: Few,
   carts: Few,
   start: Few,
   direction: Direction,
-  choices: [Choice; 7],
+  moisture: Level,
+  flow: Level,
+  reuse: Level,
+  heat: Level,
+  damp: Level,
+  pace: Level,
+  last_load: Level,
 ) {
   set_time_limit(120s)
   var plan = short_plan()
   plan.tunnel.places = places
   plan.tunnel.air_direction = direction
-  plan.fruit.sizes = [FruitSize { name: "one", diameter_mm: 27.0, share_percent: 100.0 }]
-  plan.fruit.start_moisture_percent = [0.0, 45.0, 99.0][choices[0]]
-  plan.air.flow_m3_per_hour = [100.0, 6000.0, 1e6][choices[1]]
-  plan.air.reused_percent = [0.0, 75.0, 99.0][choices[2]]
-  plan.heat.air_celsius = [0.0, 65.0, 200.0][choices[3]]
-  plan.outside.relative_humidity_percent = [0.0, 30.0, 100.0][choices[4]]
-  interval = [1, 200, 10_080][choices[5]]
-  loads = List.filled(carts, 300.0) + [[0.001, 85.0, 300.0][choices[6]]]
+  plan.fruit.sizes = one_size()
+  plan.fruit.start_moisture_percent = moisture.of(0.0, 45.0, 99.0)
+  plan.air.flow_m3_per_hour = flow.of(100.0, 6000.0, 1e6)
+  plan.air.reused_percent = reuse.of(0.0, 75.0, 99.0)
+  plan.heat.air_celsius = heat.of(0.0, 65.0, 200.0)
+  plan.outside.relative_humidity_percent = damp.of(0.0, 30.0, 100.0)
+  interval = pace.of(1, 200, 10_080)
+  loads = List.filled(carts, 300.0) + [last_load.of(0.001, 85.0, 300.0)]
 
   schedule = run(plan, interval, loads, start)
   expect schedule.stays.map(stay => stay.load_kg) == loads

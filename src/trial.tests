@@ -1,6 +1,6 @@
 import ./model
-import ./plan { Direction, FruitSize, Intervals }
-import ./samples { example_plan, short_plan }
+import ./plan { Direction, Intervals }
+import ./samples { Level, example_plan, one_size, short_plan }
 
 test "a longer interval leaves every size drier and warmer, for less output and more fuel a tonne" {
   plan = short_plan()
@@ -43,7 +43,7 @@ test "a tunnel that's still changing isn't called steady" {
 test "a slow tunnel is given time to settle, and then its figures hold for later carts" {
   set_time_limit(120s)
   var plan = short_plan()
-  plan.fruit.sizes = [FruitSize { name: "one", diameter_mm: 27.0, share_percent: 100.0 }]
+  plan.fruit.sizes = one_size()
   plan.tunnel.places = 10
   plan.air.flow_m3_per_hour = 2000.0
   expect not run(plan, 330, round_limit: 20).is_steady
@@ -97,16 +97,6 @@ test "daily figures follow from one cart's" {
   expect trial.fuel_per_tonne() == 40.0
 }
 
-type Level = low | usual | high
-
-fn Level.of(self, low: F64, usual: F64, high: F64) -> F64 {
-  match self {
-    :low => low
-    :usual => usual
-    :high => high
-  }
-}
-
 test "in any weather and at any setting, a cart's water is vented and its heat paid for" (
   start: Level,
   flow: Level,
@@ -121,21 +111,14 @@ test "in any weather and at any setting, a cart's water is vented and its heat p
   var plan = short_plan()
   plan.tunnel.places = 2
   plan.tunnel.air_direction = direction
-  plan.fruit.sizes = [
-    FruitSize { name: "one", diameter_mm: diameter.of(1.0, 30.0, 80.0), share_percent: 100.0 },
-  ]
+  plan.fruit.sizes = one_size(diameter_mm: diameter.of(1.0, 30.0, 80.0))
   plan.fruit.start_moisture_percent = start.of(0.0, 45.0, 99.0)
   plan.air.flow_m3_per_hour = flow.of(100.0, 6000.0, 1e6)
   plan.air.reused_percent = reuse.of(0.0, 75.0, 99.0)
   plan.heat.air_celsius = heat.of(0.0, 65.0, 200.0)
   plan.outside.relative_humidity_percent = damp.of(0.0, 30.0, 100.0)
 
-  trial = run(plan, match interval {
-    :low => 1
-    :usual => 200
-    :high => 10_000
-  })
-
+  trial = run(plan, interval.of(1, 200, 10_000))
   expect trial.is_steady
   expect trial.lost_kg.is_near(trial.vented_kg, 0.003)
   expect trial.fuel >= 0.0
@@ -148,7 +131,7 @@ test "in any weather and at any setting, a cart's water is vented and its heat p
 test "a tunnel that's nearly sealed and full of steam settles" {
   var plan = short_plan()
   plan.tunnel.places = 2
-  plan.fruit.sizes = [FruitSize { name: "one", diameter_mm: 1.0, share_percent: 100.0 }]
+  plan.fruit.sizes = one_size(diameter_mm: 1.0)
   plan.air.flow_m3_per_hour = 100.0
   plan.air.reused_percent = 99.0
   plan.heat.air_celsius = 200.0
@@ -210,7 +193,7 @@ test "agrees with the plain model, on a plan that differs from the example in ev
 test "agrees with the plain model when nearly all of the air is reused" {
   set_time_limit(120s)
   var plan = short_plan()
-  plan.fruit.sizes = [FruitSize { name: "one", diameter_mm: 27.0, share_percent: 100.0 }]
+  plan.fruit.sizes = one_size()
   plan.drying.heat_transfer_w_per_m2_k = 60.0
   plan.air.flow_m3_per_hour = 3000.0
   plan.air.reused_percent = 99.0

@@ -1,5 +1,4 @@
-import ./plan { FruitSize }
-import ./samples { example_plan }
+import ./samples { example_plan, fruit_heat_kj, one_size }
 
 test "carts come out in order, after a turn in every place, with the water accounted for" {
   var plan = example_plan()
@@ -35,11 +34,7 @@ test "numbers beyond what floats can balance give no answer" {
   expect tunnel.run(plan, 60) fails Unbalanced { .. }
 }
 
-fn Tunnel.heat_kj(self) -> F64 {
-  @track.carts.sum(cart => {
-    cart.load.batches.sum(batch => (1.5 * batch.dry_kg + 4.186 * batch.water_kg()) * batch.celsius)
-  })
-}
+fn Tunnel.fruit_kj(self) -> F64 { @track.carts.sum(cart => fruit_heat_kj(cart.load.batches)) }
 
 test "the burner's heat is all found in the vented air and the fruit" {
   var plan = example_plan()
@@ -49,7 +44,7 @@ test "the burner's heat is all found in the vented air and the fruit" {
   var tunnel = Tunnel.new(plan)
   for _ in 0..3 { _ = tunnel.push(plan) }
 
-  start_kj = tunnel.heat_kj()
+  start_kj = tunnel.fruit_kj()
   var burned_kj = 0.0, vented_kj = 0.0, reported_kj = 0.0
   for _ in 0..200 {
     // Each run is a single step, so the test sees all of the exhaust.
@@ -66,11 +61,7 @@ test "the burner's heat is all found in the vented air and the fruit" {
   in_duct_kj = 60.0 * tunnel.exhaust.kg_per_second * tunnel.exhaust.air.enthalpy()
   expect burned_kj > 500_000.0
   expect reported_kj.is_near(vented_kj, 0.001)
-  expect burned_kj.is_near(vented_kj + in_duct_kj + tunnel.heat_kj() - start_kj, 0.001)
-}
-
-fn Load.heat_kj(self) -> F64 {
-  @batches.sum(batch => (1.5 * batch.dry_kg + 4.186 * batch.water_kg()) * batch.celsius)
+  expect burned_kj.is_near(vented_kj + in_duct_kj + tunnel.fruit_kj() - start_kj, 0.001)
 }
 
 test "over many steps and pushes, the burner pays for the vented air and the carts that left" {
@@ -81,7 +72,7 @@ test "over many steps and pushes, the burner pays for the vented air and the car
   plan.heat.max_output_kw = each(0.0, 20.0, 1000.0)
   var tunnel = Tunnel.new(plan), burned_kj = 0.0, left_kj = 0.0
   for _ in 0..6 {
-    left_kj += tunnel.push(plan)?.load.heat_kj() else 0.0
+    if tunnel.push(plan) is some(cart) { left_kj += fruit_heat_kj(cart.load.batches) }
     cycle = tunnel.run(plan, 90)
     burned_kj += cycle.heat_kj
     left_kj += cycle.vented_kj
@@ -91,7 +82,7 @@ test "over many steps and pushes, the burner pays for the vented air and the car
   came_in_kj = 6.0 * (1.5 * 165.0 + 4.186 * 135.0) * 28.0
   step_seconds = 5400.0 / F64(steps_between_pushes(plan, 90))
   in_duct_kj = step_seconds * tunnel.exhaust.kg_per_second * tunnel.exhaust.air.enthalpy()
-  expect (burned_kj + came_in_kj).is_near(left_kj + tunnel.heat_kj() + in_duct_kj, 0.001)
+  expect (burned_kj + came_in_kj).is_near(left_kj + tunnel.fruit_kj() + in_duct_kj, 0.001)
 }
 
 test "heat that floats can't balance gives no answer, even if there's no water to give it away" {
@@ -136,7 +127,7 @@ test "the fruit and the fuel hardly depend on the length of a time step" (
   var plan = example_plan()
   plan.tunnel.places = 2
   plan.tunnel.air_direction = direction
-  plan.fruit.sizes = [FruitSize { name: "one", diameter_mm: 27.0, share_percent: 100.0 }]
+  plan.fruit.sizes = one_size()
   plan.fruit.start_moisture_percent = if is_wet { 75.0 } else { 45.0 }
   plan.air.reused_percent = reuse.percent
   plan.air.flow_m3_per_hour = if is_windy { 6000.0 } else { 2000.0 }
@@ -179,12 +170,14 @@ test "a cart's water and the burner's heat are in the vented air or still in the
   plan = example_plan()
   var tunnel = Tunnel.new(plan)
   tunnel.put_in(plan, 80.0)
-  start_kj = tunnel.heat_kj()
+  start_kj = tunnel.fruit_kj()
   cycle = tunnel.run_minute(plan, interval: 40)
   load = tunnel.take_out().load
   expect cycle.duct_kg > 0.5
   expect (36.0 - load.water_kg()).is_near(cycle.vented_kg + cycle.duct_kg, 1e-9)
-  expect cycle.heat_kj.is_near(cycle.vented_kj + cycle.duct_kj + load.heat_kj() - start_kj, 1e-6)
+
+  warmed_kj = fruit_heat_kj(load.batches) - start_kj
+  expect cycle.heat_kj.is_near(cycle.vented_kj + cycle.duct_kj + warmed_kj, 1e-6)
 }
 
 test "an empty tunnel still burns fuel" {
