@@ -4,48 +4,53 @@ import server/scenarios { CommandResult, run_command, start_command }
 import ./plan { Airflow, Celsius, FruitSize, Intervals, Minutes, Plan, Sizes }
 import ./samples { example, example_plan, example_with }
 
-const intervals = `"from_minutes": 30, "to_minutes": 60`
-
 fn with_tool(scene: fn()) { scenarios.run(main, autostart: false, scene) }
 
-// The example, with only the interval of 40 minutes, and one part of it replaced.
-fn run_changed(part: Str, replacement: Str) -> CommandResult {
-  changed =
-    example_with(part, replacement).replace(intervals, `"from_minutes": 40, "to_minutes": 40`)
-  run_command("-", input: changed)
+// Runs the command on a file that holds this text.
+fn run_source(source: [u8], options: Str = "") -> CommandResult {
+  var result = CommandResult {}
+  with_tool(() => {
+    scenarios.write_file("plan.json", source)
+    result = run_command("{options} plan.json")
+  })
+
+  result
 }
+
+fn run_plan(given: Plan, options: Str = "") -> CommandResult {
+  run_source(json.encode(given), options)
+}
+
+// The example's table, from 35 to 45 minutes.
+const example_table = """
+  Push  Stay    small   medium    large  Peak  Output    Fuel  Fuel  Verdict
+   min     h  % water  % water  % water    °C  kg/day  m3/day  m3/t
+    35   5.8     22.1     24.7     26.9  61.5    9009   367.3  40.8  too wet: large
+    40   6.7     19.6     22.4     24.8  62.1    7650   353.2  46.2  workable
+    45   7.5     17.4     20.4     22.8  62.5    6624   340.4  51.4  too dry: small
+  """
 
 test "a workable interval is recommended" with scenarios {
   set_time_limit(120s)
-  with_tool(() => {
-    scenarios.write_file(
-      "plan.json",
-      example_with(intervals, `"from_minutes": 35, "to_minutes": 45`),
-    )
-    stdout = """
-      Push  Stay    small   medium    large  Peak  Output    Fuel  Fuel  Verdict
-       min     h  % water  % water  % water    °C  kg/day  m3/day  m3/t
-        35   5.8     22.1     24.7     26.9  61.5    9009   367.3  40.8  too wet: large
-        40   6.7     19.6     22.4     24.8  62.1    7650   353.2  46.2  workable
-        45   7.5     17.4     20.4     22.8  62.5    6624   340.4  51.4  too dry: small
+  source =
+    example_with(`"from_minutes": 30, "to_minutes": 60`, `"from_minutes": 35, "to_minutes": 45`)
+  stdout = """
+    {example_table}
 
-      Recommended: push a cart every 40 minutes.
-      That gives 7650 kg of dried fruit a day, for 353.2 m3 of fuel.
-      Each cart loses 87.50 kg of water, and the air carries off 87.50 kg.
+    Recommended: push a cart every 40 minutes.
+    That gives 7650 kg of dried fruit a day, for 353.2 m3 of fuel.
+    Each cart loses 87.50 kg of water, and the air carries off 87.50 kg.
 
-      """
-    expect run_command("plan.json") == CommandResult { stdout }
-  })
+    """
+  expect run_source(source) == CommandResult { stdout }
 }
 
 test "fruit that overheats isn't recommended, though it's dry enough" with scenarios {
-  with_tool(() => {
-    result = run_changed(`"max_fruit_celsius": 68`, `"max_fruit_celsius": 60`)
-    expect result.exit_code == 1 and result.stderr == ""
-    expect result.stdout.contains(
-      "  too hot: small, medium, large\n\nNo interval that was tried is workable.\n"
-    )
-  })
+  result = run_plan(plan_at(air: 65.0, fruit_limit: 60.0, from: 40, to: 40, step: 5))
+  expect result.exit_code == 1 and result.stderr == ""
+  expect result.stdout.contains(
+    "  too hot: small, medium, large\n\nNo interval that was tried is workable.\n"
+  )
 }
 
 const uneven_sizes: Sizes = [
@@ -63,13 +68,6 @@ fn plan_at(air: Celsius, fruit_limit: Celsius, from: Minutes, to: Minutes, step:
   changed
 }
 
-fn expect_nothing_works(given: Plan, stdout: Str) {
-  with_tool(() => {
-    scenarios.write_file("plan.json", json.encode(given))
-    expect run_command("plan.json") == CommandResult { exit_code: 1, stdout }
-  })
-}
-
 test "fruit that's too wet and too hot calls for cooler air, not more heat" with scenarios {
   given = plan_at(air: 80.0, fruit_limit: 68.0, from: 15, to: 25, step: 5)
   stdout = """
@@ -83,7 +81,7 @@ test "fruit that's too wet and too hot calls for cooler air, not more heat" with
     The fruit overheats by the time it's dry. Try cooler air.
 
     """
-  expect_nothing_works(given, stdout)
+  expect run_plan(given) == CommandResult { exit_code: 1, stdout }
 }
 
 test "there's no looking between two intervals when the shorter is already too hot" with scenarios {
@@ -98,7 +96,7 @@ test "there's no looking between two intervals when the shorter is already too h
     The fruit overheats by the time it's dry. Try cooler air.
 
     """
-  expect_nothing_works(given, stdout)
+  expect run_plan(given) == CommandResult { exit_code: 1, stdout }
 }
 
 test "one hot row calls for cooler air, though another is only too wet" with scenarios {
@@ -113,7 +111,7 @@ test "one hot row calls for cooler air, though another is only too wet" with sce
     The fruit overheats by the time it's dry. Try cooler air.
 
     """
-  expect_nothing_works(given, stdout)
+  expect run_plan(given) == CommandResult { exit_code: 1, stdout }
 }
 
 test "fruit that goes from too wet to too hot calls for smaller steps first" with scenarios {
@@ -130,7 +128,7 @@ test "fruit that goes from too wet to too hot calls for smaller steps first" wit
     The fruit goes from too wet to too hot. Try smaller steps between 30 and 45 minutes, or else cooler air.
 
     """
-  expect_nothing_works(given, stdout)
+  expect run_plan(given) == CommandResult { exit_code: 1, stdout }
 }
 
 test "cooler air comes before drying the sizes apart" with scenarios {
@@ -146,7 +144,7 @@ test "cooler air comes before drying the sizes apart" with scenarios {
     The fruit overheats by the time it's dry. Try cooler air.
 
     """
-  expect_nothing_works(given, stdout)
+  expect run_plan(given) == CommandResult { exit_code: 1, stdout }
 }
 
 test "a row that's too hot and too dry still leaves shorter intervals to try" with scenarios {
@@ -161,7 +159,7 @@ test "a row that's too hot and too dry still leaves shorter intervals to try" wi
     Try smaller steps between 35 and 45 minutes.
 
     """
-  expect_nothing_works(given, stdout)
+  expect run_plan(given) == CommandResult { exit_code: 1, stdout }
 }
 
 test "wet fruit that isn't too hot calls for longer intervals" with scenarios {
@@ -176,7 +174,7 @@ test "wet fruit that isn't too hot calls for longer intervals" with scenarios {
     The fruit stays too wet. Try longer intervals, more heat or more fresh air.
 
     """
-  expect_nothing_works(given, stdout)
+  expect run_plan(given) == CommandResult { exit_code: 1, stdout }
 }
 
 test "a burner that's at its limit isn't asked for more heat" with scenarios {
@@ -198,7 +196,7 @@ test "a burner that's at its limit isn't asked for more heat" with scenarios {
     The fruit stays too wet, and the burner is at its limit. Try longer intervals or a stronger burner.
 
     """
-  expect_nothing_works(given, stdout)
+  expect run_plan(given) == CommandResult { exit_code: 1, stdout }
 }
 
 test "more heat is advised if the burner has some to spare at the longest interval" with scenarios {
@@ -214,7 +212,7 @@ test "more heat is advised if the burner has some to spare at the longest interv
     The fruit stays too wet. Try longer intervals, more heat or more fresh air.
 
     """
-  expect_nothing_works(given, stdout)
+  expect run_plan(given) == CommandResult { exit_code: 1, stdout }
 }
 
 test "fruit that's too hot and too dry in every row calls for shorter intervals" with scenarios {
@@ -229,7 +227,7 @@ test "fruit that's too hot and too dry in every row calls for shorter intervals"
     The fruit gets too dry. Try shorter intervals or less heat.
 
     """
-  expect_nothing_works(given, stdout)
+  expect run_plan(given) == CommandResult { exit_code: 1, stdout }
 }
 
 test "sizes are dried apart if the only hot row has one too dry" with scenarios {
@@ -245,7 +243,7 @@ test "sizes are dried apart if the only hot row has one too dry" with scenarios 
     Some sizes are too dry while others are still too wet. Dry them apart, or reuse more air.
 
     """
-  expect_nothing_works(given, stdout)
+  expect run_plan(given) == CommandResult { exit_code: 1, stdout }
 }
 
 test "fruit that goes in too dry isn't sent to shorter intervals" with scenarios {
@@ -261,7 +259,7 @@ test "fruit that goes in too dry isn't sent to shorter intervals" with scenarios
     The fruit goes in drier than the range. Check its starting moisture and the limits.
 
     """
-  expect_nothing_works(given, stdout)
+  expect run_plan(given) == CommandResult { exit_code: 1, stdout }
 }
 
 test "fruit that goes in too hot doesn't call for cooler air" with scenarios {
@@ -276,7 +274,7 @@ test "fruit that goes in too hot doesn't call for cooler air" with scenarios {
     The fruit goes in hotter than its limit. Check the outside temperature and the limits.
 
     """
-  expect_nothing_works(given, stdout)
+  expect run_plan(given) == CommandResult { exit_code: 1, stdout }
 }
 
 test "fruit that goes in both too hot and too dry is called too hot" with scenarios {
@@ -292,7 +290,7 @@ test "fruit that goes in both too hot and too dry is called too hot" with scenar
     The fruit goes in hotter than its limit. Check the outside temperature and the limits.
 
     """
-  expect_nothing_works(given, stdout)
+  expect run_plan(given) == CommandResult { exit_code: 1, stdout }
 }
 
 test "fruit that goes in just at its limits gets the advice that the rows call for" with scenarios {
@@ -308,7 +306,7 @@ test "fruit that goes in just at its limits gets the advice that the rows call f
     The fruit gets too dry. Try shorter intervals or less heat.
 
     """
-  expect_nothing_works(given, stdout)
+  expect run_plan(given) == CommandResult { exit_code: 1, stdout }
 }
 
 test "dry fruit that humid air wets enough is recommended, with no advice" with scenarios {
@@ -325,9 +323,7 @@ test "dry fruit that humid air wets enough is recommended, with no advice" with 
     Each cart loses -10.26 kg of water, and the air carries off -10.26 kg.
 
     """
-  with_tool(() => {
-    expect run_command("-", input: json.encode(given)) == CommandResult { stdout }
-  })
+  expect run_plan(given) == CommandResult { stdout }
 }
 
 test "a recommendation warns that air above the fruit's limit may overheat some carts"
@@ -345,9 +341,7 @@ test "a recommendation warns that air above the fruit's limit may overheat some 
     The air is hotter than the fruit's limit, so the first and last carts of a run may overheat. Check with --lot.
 
     """
-  with_tool(() => {
-    expect run_command("-", input: json.encode(given)) == CommandResult { stdout }
-  })
+  expect run_plan(given) == CommandResult { stdout }
 }
 
 test "names may differ by case alone, and an interval may be a week" with scenarios {
@@ -366,15 +360,7 @@ test "names may differ by case alone, and an interval may be a week" with scenar
     The fruit gets too dry. Try shorter intervals or less heat.
 
     """
-  expect_nothing_works(given, stdout)
-}
-
-// `lot` is the weight, and any options that follow it.
-fn expect_lot(lot: Str, given: Plan, exit_code: u8, stdout: Str) {
-  with_tool(() => {
-    scenarios.write_file("plan.json", json.encode(given))
-    expect run_command("--lot {lot} plan.json") == CommandResult { exit_code, stdout }
-  })
+  expect run_plan(given) == CommandResult { exit_code: 1, stdout }
 }
 
 const two_sizes: Sizes = [
@@ -386,11 +372,7 @@ test "a lot gets a row for each cart, and its hours and fuel" with scenarios {
   set_time_limit(120s)
   given = plan_at(air: 65.0, fruit_limit: 68.0, from: 35, to: 45, step: 5)
   stdout = """
-    Push  Stay    small   medium    large  Peak  Output    Fuel  Fuel  Verdict
-     min     h  % water  % water  % water    °C  kg/day  m3/day  m3/t
-      35   5.8     22.1     24.7     26.9  61.5    9009   367.3  40.8  too wet: large
-      40   6.7     19.6     22.4     24.8  62.1    7650   353.2  46.2  workable
-      45   7.5     17.4     20.4     22.8  62.5    6624   340.4  51.4  too dry: small
+    {example_table}
 
     Cart   Load    In   Out    small   medium    large  Peak  Verdict
              kg  h:mm  h:mm  % water  % water  % water    °C
@@ -403,7 +385,7 @@ test "a lot gets a row for each cart, and its hours and fuel" with scenarios {
     The fruit loses 199 kg of water, and the air gains 199 kg.
 
     """
-  expect_lot(each("685", "685 --start 1"), given, exit_code: 0, stdout)
+  expect run_plan(given, each("--lot 685", "--lot 685 --start 1")) == CommandResult { stdout }
 }
 
 test "a lot with more carts than places runs at the shortest workable interval" with scenarios {
@@ -432,7 +414,7 @@ test "a lot with more carts than places runs at the shortest workable interval" 
     The fruit loses 420 kg of water, and the air gains 420 kg.
 
     """
-  expect_lot("1500", given, exit_code: 0, stdout)
+  expect run_plan(given, "--lot 1500") == CommandResult { stdout }
 }
 
 test "several carts of a lot may leave in one minute" with scenarios {
@@ -459,7 +441,7 @@ test "several carts of a lot may leave in one minute" with scenarios {
     The fruit loses 174 kg of water, and the air gains 174 kg.
 
     """
-  expect_lot("640", given, exit_code: 0, stdout)
+  expect run_plan(given, "--lot 640") == CommandResult { stdout }
 }
 
 test "a lot's fuel includes the time that the tunnel stands empty" with scenarios {
@@ -486,7 +468,7 @@ test "a lot's fuel includes the time that the tunnel stands empty" with scenario
     """
 
   // Only one cart fits, so a larger start changes nothing.
-  expect_lot(each("450.5", "450.5 --start 2"), given, exit_code: 0, stdout)
+  expect run_plan(given, each("--lot 450.5", "--lot 450.5 --start 2")) == CommandResult { stdout }
 }
 
 test "a lot whose last cart overheats isn't recommended, though its interval works" with scenarios {
@@ -516,7 +498,7 @@ test "a lot whose last cart overheats isn't recommended, though its interval wor
     Some carts overheat. Try cooler air.
 
     """
-  expect_lot("1200", given, exit_code: 1, stdout)
+  expect run_plan(given, "--lot 1200") == CommandResult { exit_code: 1, stdout }
 }
 
 test "if no interval works, a lot gets the usual report" with scenarios {
@@ -532,18 +514,15 @@ test "if no interval works, a lot gets the usual report" with scenarios {
     The fruit stays too wet. Try longer intervals, more heat or more fresh air.
 
     """
-  expect_lot(each("5000", "5000 --start 4"), given, exit_code: 1, stdout)
+  expect run_plan(given, each("--lot 5000", "--lot 5000 --start 4"))
+    == CommandResult { exit_code: 1, stdout }
 }
 
 test "a lot that starts with four carts is done sooner, on less fuel" with scenarios {
   set_time_limit(120s)
   given = plan_at(air: 65.0, fruit_limit: 68.0, from: 35, to: 45, step: 5)
   stdout = """
-    Push  Stay    small   medium    large  Peak  Output    Fuel  Fuel  Verdict
-     min     h  % water  % water  % water    °C  kg/day  m3/day  m3/t
-      35   5.8     22.1     24.7     26.9  61.5    9009   367.3  40.8  too wet: large
-      40   6.7     19.6     22.4     24.8  62.1    7650   353.2  46.2  workable
-      45   7.5     17.4     20.4     22.8  62.5    6624   340.4  51.4  too dry: small
+    {example_table}
 
     Cart   Load    In    Out    small   medium    large  Peak  Verdict
              kg  h:mm   h:mm  % water  % water  % water    °C
@@ -563,18 +542,14 @@ test "a lot that starts with four carts is done sooner, on less fuel" with scena
     The fruit loses 870 kg of water, and the air gains 870 kg.
 
     """
-  expect_lot("3000 --start 4", given, exit_code: 0, stdout)
+  expect run_plan(given, "--lot 3000 --start 4") == CommandResult { stdout }
 }
 
 test "a lot with more carts than places may start with several" with scenarios {
   set_time_limit(120s)
   given = plan_at(air: 65.0, fruit_limit: 68.0, from: 35, to: 45, step: 5)
   stdout = """
-    Push  Stay    small   medium    large  Peak  Output    Fuel  Fuel  Verdict
-     min     h  % water  % water  % water    °C  kg/day  m3/day  m3/t
-      35   5.8     22.1     24.7     26.9  61.5    9009   367.3  40.8  too wet: large
-      40   6.7     19.6     22.4     24.8  62.1    7650   353.2  46.2  workable
-      45   7.5     17.4     20.4     22.8  62.5    6624   340.4  51.4  too dry: small
+    {example_table}
 
     Cart   Load    In    Out    small   medium    large  Peak  Verdict
              kg  h:mm   h:mm  % water  % water  % water    °C
@@ -599,18 +574,14 @@ test "a lot with more carts than places may start with several" with scenarios {
     The fruit loses 1275 kg of water, and the air gains 1275 kg.
 
     """
-  expect_lot("4400 --start 3", given, exit_code: 0, stdout)
+  expect run_plan(given, "--lot 4400 --start 3") == CommandResult { stdout }
 }
 
 test "a lot with fewer carts than the start puts them all in at once" with scenarios {
   set_time_limit(120s)
   given = plan_at(air: 65.0, fruit_limit: 68.0, from: 35, to: 45, step: 5)
   stdout = """
-    Push  Stay    small   medium    large  Peak  Output    Fuel  Fuel  Verdict
-     min     h  % water  % water  % water    °C  kg/day  m3/day  m3/t
-      35   5.8     22.1     24.7     26.9  61.5    9009   367.3  40.8  too wet: large
-      40   6.7     19.6     22.4     24.8  62.1    7650   353.2  46.2  workable
-      45   7.5     17.4     20.4     22.8  62.5    6624   340.4  51.4  too dry: small
+    {example_table}
 
     Cart   Load    In   Out    small   medium    large  Peak  Verdict
              kg  h:mm  h:mm  % water  % water  % water    °C
@@ -623,18 +594,14 @@ test "a lot with fewer carts than the start puts them all in at once" with scena
     The fruit loses 199 kg of water, and the air gains 199 kg.
 
     """
-  expect_lot("685 --start 5", given, exit_code: 0, stdout)
+  expect run_plan(given, "--lot 685 --start 5") == CommandResult { stdout }
 }
 
 test "a start that leaves some carts too wet isn't recommended" with scenarios {
   set_time_limit(120s)
   given = plan_at(air: 65.0, fruit_limit: 68.0, from: 35, to: 45, step: 5)
   stdout = """
-    Push  Stay    small   medium    large  Peak  Output    Fuel  Fuel  Verdict
-     min     h  % water  % water  % water    °C  kg/day  m3/day  m3/t
-      35   5.8     22.1     24.7     26.9  61.5    9009   367.3  40.8  too wet: large
-      40   6.7     19.6     22.4     24.8  62.1    7650   353.2  46.2  workable
-      45   7.5     17.4     20.4     22.8  62.5    6624   340.4  51.4  too dry: small
+    {example_table}
 
     Cart   Load    In   Out    small   medium    large  Peak  Verdict
              kg  h:mm  h:mm  % water  % water  % water    °C
@@ -652,7 +619,7 @@ test "a start that leaves some carts too wet isn't recommended" with scenarios {
     Some carts stay too wet. Try starting with fewer than 6 carts.
 
     """
-  expect_lot("2100 --start 6", given, exit_code: 1, stdout)
+  expect run_plan(given, "--lot 2100 --start 6") == CommandResult { exit_code: 1, stdout }
 }
 
 test "a smaller start is advised after cooler air, and counts the carts that fitted"
@@ -687,7 +654,7 @@ test "a smaller start is advised after cooler air, and counts the carts that fit
     Some carts stay too wet. Try starting with fewer than 10 carts.
 
     """
-  expect_lot("3600 --start 12", given, exit_code: 1, stdout)
+  expect run_plan(given, "--lot 3600 --start 12") == CommandResult { exit_code: 1, stdout }
 }
 
 test "a lot may start with several carts when the air runs with them" with scenarios {
@@ -716,56 +683,55 @@ test "a lot may start with several carts when the air runs with them" with scena
     The fruit loses 289 kg of water, and the air gains 289 kg.
 
     """
-  expect_lot("1050 --start 2", given, exit_code: 0, stdout)
+  expect run_plan(given, "--lot 1050 --start 2") == CommandResult { stdout }
 }
 
 test "a cart whose turn comes while the tunnel is full goes in as another comes out"
     with scenarios {
   set_time_limit(120s)
   given = plan_at(air: 65.0, fruit_limit: 68.0, from: 40, to: 40, step: 1)
-  with_tool(() => {
-    result = run_command("--lot 4400 --start 4 -", input: json.encode(given))
-    expect result.exit_code == 0 and result.stdout.contains("Recommended: start with 4 carts, ")
+  result = run_plan(given, "--lot 4400 --start 4")
+  expect result.exit_code == 0 and result.stdout.contains("Recommended: start with 4 carts, ")
 
-    rows = result.stdout.lines()[6..21].map(line => line.words().list())
-    (times_in, times_out) = (rows.map(row => row[2]), rows.map(row => row[3]))
-    expect times_in[..10].join(" ") == "0:00 0:00 0:00 0:00 0:40 1:20 2:00 2:40 3:20 4:00"
+  rows = result.stdout.lines()[6..21].map(line => line.words().list())
+  (times_in, times_out) = (rows.map(row => row[2]), rows.map(row => row[3]))
+  expect times_in[..10].join(" ") == "0:00 0:00 0:00 0:00 0:40 1:20 2:00 2:40 3:20 4:00"
 
-    // The next three miss their turns, at 4:40, 5:20 and 6:00. The last two keep theirs.
-    expect times_in[10..13] == times_out[..3]
-    expect times_in[13..].join(" ") == "6:40 7:20"
-  })
+  // The next three miss their turns, at 4:40, 5:20 and 6:00. The last two keep theirs.
+  expect times_in[10..13] == times_out[..3]
+  expect times_in[13..].join(" ") == "6:40 7:20"
 }
 
 fn refusal(message: Str) -> CommandResult {
   CommandResult { exit_code: 2, stderr: "apricot: {message}\n" }
 }
 
-test "bad input is refused with its reason" with scenarios {
+test "a plan that's missing or empty is refused" with scenarios {
   with_tool(() => {
     expect run_command("x") == refusal(`"x": no such file or folder`)
     expect run_command("").exit_code == 2
     expect run_command("-", input: "").exit_code == 2
-    expect run_changed(`"places": 10`, `"places": -1`)
-      == refusal(`"tunnel.places": must be at least 1`)
-    expect run_changed(`"m3"`, `"m\u001b[2J"`)
-      == refusal(`"heat.fuel_unit": can't be blank, or have control characters`)
   })
 }
 
+test "a bad field is refused with its reason" with scenarios {
+  expect run_source(example_with(`"places": 10`, `"places": -1`))
+    == refusal(`"tunnel.places": must be at least 1`)
+  expect run_source(example_with(`"m3"`, `"m\u001b[2J"`))
+    == refusal(`"heat.fuel_unit": can't be blank, or have control characters`)
+}
+
 test "a plan that would run away is refused" with scenarios {
-  with_tool(() => {
-    expect run_command("-", input: example_with(`"to_minutes": 60`, `"to_minutes": 1000000000000`))
-      == refusal(`"intervals.to_minutes": can't be more than 10080`)
-    too_many = example_with(
-      intervals + `, "step_minutes": 5`,
-      `"from_minutes": 1, "to_minutes": 200, "step_minutes": 2`,
-    )
-    expect run_command("-", input: too_many)
-      == refusal(`"intervals": can't have more than 100 intervals to compare, counting both ends`)
-    expect run_changed(`"reused_percent": 75`, `"reused_percent": 99.5`)
-      == refusal(`"air.reused_percent": can't be more than 99`)
-  })
+  expect run_source(example_with(`"to_minutes": 60`, `"to_minutes": 1000000000000`))
+    == refusal(`"intervals.to_minutes": can't be more than 10080`)
+  too_many = example_with(
+    `"from_minutes": 30, "to_minutes": 60, "step_minutes": 5`,
+    `"from_minutes": 1, "to_minutes": 200, "step_minutes": 2`,
+  )
+  expect run_source(too_many)
+    == refusal(`"intervals": can't have more than 100 intervals to compare, counting both ends`)
+  expect run_source(example_with(`"reused_percent": 75`, `"reused_percent": 99.5`))
+    == refusal(`"air.reused_percent": can't be more than 99`)
 }
 
 test "a fraction for a percentage, or a pressure in hPa, is refused" with scenarios {
@@ -778,10 +744,7 @@ test "a fraction for a percentage, or a pressure in hPa, is refused" with scenar
     ("90.5", "905", `"outside.pressure_kpa": must be from 50 to 110`),
   )
 
-  with_tool(() => {
-    expect run_changed(part, replacement) == refusal(message)
-    expect run_command("--lot 3000 -", input: example_with(part, replacement)) == refusal(message)
-  })
+  expect run_source(example_with(part, replacement), each("", "--lot 3000")) == refusal(message)
 }
 
 test "a plan just at the limits on reuse, pressure and air gets no refusal or warning"
@@ -799,9 +762,7 @@ test "a plan just at the limits on reuse, pressure and air gets no refusal or wa
     Each cart loses 89.36 kg of water, and the air carries off 89.36 kg.
 
     """
-  with_tool(() => {
-    expect run_command("-", input: json.encode(given)) == CommandResult { stdout }
-  })
+  expect run_plan(given) == CommandResult { stdout }
 }
 
 test "a lot that's too large, or isn't a weight, is refused" with scenarios {
@@ -847,37 +808,40 @@ test "a start that isn't a whole number of carts, or has no lot, is refused" wit
 }
 
 test "two sizes with the same name are refused" with scenarios {
-  with_tool(() => {
-    expect run_changed(`"large"`, each(`"small"`, `"small "`))
-      == refusal(`"fruit.sizes": the names must differ`)
-  })
+  expect run_source(example_with(`"large"`, each(`"small"`, `"small "`)))
+    == refusal(`"fruit.sizes": the names must differ`)
 }
 
 test "numbers too extreme to work with give an error, and no report" with scenarios {
+  usual = plan_at(air: 65.0, fruit_limit: 68.0, from: 40, to: 40, step: 5)
+  var weak_fuel = copy usual, huge_fan = copy usual
+  weak_fuel.heat.kwh_per_fuel_unit = 1e-310
+  expect run_plan(weak_fuel)
+    == refusal("the totals are too large to work out. Look for an extreme number in the plan")
+
+  huge_fan.air.flow_m3_per_hour = 1e20
+  unbalanced = run_plan(huge_fan)
+  expect unbalanced.exit_code == 2 and unbalanced.stdout == ""
+  expect unbalanced.stderr.starts_with("apricot: the water doesn't balance: ")
+}
+
+test "a plan on standard input gets the same answer as one in a file" with scenarios {
+  set_time_limit(120s)
+  source = json.encode(plan_at(air: 65.0, fruit_limit: 68.0, from: 40, to: 40, step: 5))
+  options = each("", "--lot 685 --start 2")
+  from_file = run_source(source, options)
+  expect from_file.exit_code == 0
   with_tool(() => {
-    expect run_changed("9.6", "1e-310")
-      == refusal("the totals are too large to work out. Look for an extreme number in the plan")
-    unbalanced = run_changed("18000", "1e20")
-    expect unbalanced.exit_code == 2 and unbalanced.stdout == ""
-    expect unbalanced.stderr.starts_with("apricot: the water doesn't balance: ")
+    expect run_command("{options} -", input: source) == from_file
   })
 }
 
 test "a report that nobody reads ends with 3" with scenarios {
+  given = plan_at(air: 65.0, fruit_limit: 68.0, from: 60, to: 60, step: 5)
   with_tool(() => {
-    scenarios.write_file(
-      "plan.json",
-      example_with(intervals, `"from_minutes": 60, "to_minutes": 60`),
-    )
+    scenarios.write_file("plan.json", json.encode(given))
     process = start_command("plan.json")
     process.close_output()
     expect process.wait_for_exit(1m) == 3
   })
-}
-
-test "a damaged plan is read or refused, without a panic" (position: u16, new_byte: u8?) {
-  var input = copy example
-  index = Int(position) % input.size
-  if new_byte is some(byte) { input[index] = byte } else { input.truncate(index) }
-  _ = plan.parse(input) catch _ { return }
 }

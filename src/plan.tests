@@ -253,3 +253,10 @@ expect listed(30, 60, 15) == [30, 45, 60]
 expect listed(30, 50, 15) == [30, 45, 50]
 expect listed(30, 30, 15) == [30]
 expect listed(30, 40, 10_080) == [30, 40]
+
+test "a damaged plan is read or refused, without a panic" (position: u16, new_byte: u8?) {
+  var input = copy example
+  index = Int(position) % input.size
+  if new_byte is some(byte) { input[index] = byte } else { input.truncate(index) }
+  _ = parse(input) catch _ { return }
+}
