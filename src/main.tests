@@ -122,6 +122,16 @@ test "a bad field is refused with its reason" with scenarios {
     == refusal(`"heat.fuel_unit": can't be blank, or have control characters`)
 }
 
+test "a misspelled field is refused by name" with scenarios {
+  result = run_source(example_with("pressure_kpa", "presure_kpa"))
+  expect result.exit_code == 2 and result.stdout == "" and result.stderr.contains("presure_kpa")
+}
+
+test "shares that don't add up are refused" with scenarios {
+  expect run_source(example_with(`"share_percent": 50`, `"share_percent": 49.8`))
+    == refusal(`"fruit.sizes": must have shares that add up to 100`)
+}
+
 test "a plan that would run away is refused" with scenarios {
   expect run_source(example_with(`"to_minutes": 60`, `"to_minutes": 1000000000000`))
     == refusal(`"intervals.to_minutes": can't be more than 10080`)
@@ -177,6 +187,47 @@ test "a plan on standard input gets the same answer as one in a file" with scena
   with_tool(() => {
     expect run_command("{options} -", input: source) == from_file
   })
+}
+
+test "a plan may leave out its defaults, and its last step may be short" with scenarios {
+  set_time_limit(120s)
+  input = `
+    {
+      "tunnel": { "places": 10, "cart_load_kg": 300 },
+      "fruit": {
+        "start_moisture_percent": 45,
+        "sizes": [
+          { "name": "küçük", "diameter_mm": 24, "share_percent": 33.3 },
+          { "name": "orta", "diameter_mm": 27, "share_percent": 33.3 },
+          { "name": "büyük", "diameter_mm": 30, "share_percent": 33.3 }
+        ]
+      },
+      "drying": {
+        "diffusivity_m2_per_s": 8e-10, "measured_at_celsius": 60, "activation_kj_per_mol": 30,
+        "heat_transfer_w_per_m2_k": 30, "oswin_a": 0.16, "oswin_b": 0.65
+      },
+      "air": { "flow_m3_per_hour": 18000, "reused_percent": 75 },
+      "outside": { "celsius": 28, "relative_humidity_percent": 30 },
+      "heat": {
+        "air_celsius": 65, "efficiency_percent": 85, "fuel_unit": "kg", "kwh_per_fuel_unit": 12.8
+      },
+      "limits": { "min_moisture_percent": 18, "max_moisture_percent": 25, "max_fruit_celsius": 68 },
+      "intervals": { "from_minutes": 30, "to_minutes": 41, "step_minutes": 8 }
+    }
+    `
+  stdout = """
+    Push  Stay    küçük     orta    büyük  Peak  Output    Fuel  Fuel  Verdict
+     min     h  % water  % water  % water    °C  kg/day  kg/day  kg/t
+      30   5.0     24.4     26.9     28.8  60.9   10813   302.7  28.0  too wet: orta, büyük
+      38   6.3     20.2     23.0     25.3  62.0    8107   283.6  35.0  too wet: büyük
+      41   6.8     18.8     21.7     24.1  62.3    7390   277.2  37.5  workable
+
+    Recommended: push a cart every 41 minutes.
+    That gives 7390 kg of dried fruit a day, for 277.2 kg of fuel.
+    Each cart loses 89.60 kg of water, and the air carries off 89.60 kg.
+
+    """
+  with_tool(() => { expect run_command("-", input) == CommandResult { stdout } })
 }
 
 test "a report that nobody reads ends with 3" with scenarios {

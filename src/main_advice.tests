@@ -188,6 +188,26 @@ test "a row that's too hot and too dry still leaves shorter intervals to try" wi
   expect run_plan(given) == CommandResult { exit_code: 1, stdout }
 }
 
+test "there's no advice if no minute is left between too wet and too dry" with scenarios {
+  set_time_limit(120s)
+  var given = plan_at(air: 65.0, fruit_limit: 68.0, from: 20, to: 21, step: 1)
+  given.tunnel.places = 20
+  given.fruit.sizes = [FruitSize { name: "large", diameter_mm: 30.0, share_percent: 100.0 }]
+  given.air.flow_m3_per_hour = 36_000.0
+  given.limits.min_moisture_percent = 23.8
+  given.limits.max_moisture_percent = 24.2
+  stdout = """
+    Push  Stay    large  Peak  Output    Fuel  Fuel  Verdict
+     min     h  % water    °C  kg/day  m3/day  m3/t
+      20   6.7     24.4  61.8   15711   682.2  43.4  too wet: large
+      21   7.0     23.6  62.0   14812   672.4  45.4  too dry: large
+
+    No interval that was tried is workable.
+
+    """
+  expect run_plan(given) == CommandResult { exit_code: 1, stdout }
+}
+
 // Every row is too wet, or every row is too dry.
 
 test "wet fruit that isn't too hot calls for longer intervals" with scenarios {
@@ -219,6 +239,22 @@ test "a burner that's at its limit isn't asked for more heat" with scenarios {
       50   8.3     28.0     29.9     31.5  40.3    6776   176.5  26.0  too wet: small, medium, large
       55   9.2     26.2     28.3     30.0  41.2    6020   176.5  29.3  too wet: small, medium, large
       60  10.0     24.4     26.7     28.6  42.1    5397   176.5  32.7  too wet: medium, large
+
+    No interval that was tried is workable.
+    The fruit stays too wet, and the burner is at its limit. Try longer intervals or a stronger burner.
+
+    """
+  expect run_plan(given) == CommandResult { exit_code: 1, stdout }
+}
+
+test "a burner of 0 kW is at its limit" with scenarios {
+  var given = plan_at(air: 65.0, fruit_limit: 68.0, from: 60, to: 120, step: 60)
+  given.heat.max_output_kw = 0.0
+  stdout = """
+    Push  Stay    small   medium    large  Peak  Output    Fuel  Fuel  Verdict
+     min     h  % water  % water  % water    °C  kg/day  m3/day  m3/t
+      60  10.0     39.9     40.5     40.9  28.0    6652     0.0   0.0  too wet: small, medium, large
+     120  20.0     34.8     35.9     36.8  28.0    3089     0.0   0.0  too wet: small, medium, large
 
     No interval that was tried is workable.
     The fruit stays too wet, and the burner is at its limit. Try longer intervals or a stronger burner.

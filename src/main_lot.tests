@@ -114,6 +114,31 @@ test "a lot's fuel includes the time that the tunnel stands empty" with scenario
   expect run_plan(given, each("--lot 450.5", "--lot 450.5 --start 2")) == CommandResult { stdout }
 }
 
+test "a lot may run at an interval of 20 hours" with scenarios {
+  set_time_limit(120s)
+  var given = plan_at(air: 42.0, fruit_limit: 68.0, from: 1200, to: 1200, step: 5)
+  given.tunnel.places = 1
+  given.fruit.sizes = [FruitSize { name: "medium", diameter_mm: 27.0, share_percent: 100.0 }]
+  given.air.flow_m3_per_hour = 2000.0
+  given.limits.min_moisture_percent = 15.0
+  stdout = """
+    Push  Stay   medium  Peak  Output    Fuel  Fuel  Verdict
+     min     h  % water    °C  kg/day  m3/day  m3/t
+    1200  20.0     18.0  39.5     242    13.5  56.1  workable
+
+    Cart   Load     In    Out   medium  Peak  Verdict
+             kg   h:mm   h:mm  % water    °C
+       1  300.0   0:00  12:52     25.0  37.7  workable
+       2  200.0  20:00  30:57     25.0  38.6  workable
+
+    Recommended: push a cart every 1,200 minutes, and take each out at its time.
+    The lot takes 30 h 57 min, and gives 367 kg of dried fruit for 16.3 m3 of fuel.
+    The fruit loses 133 kg of water, and the air gains 133 kg.
+
+    """
+  expect run_plan(given, "--lot 500") == CommandResult { stdout }
+}
+
 test "a lot whose last cart overheats isn't recommended, though its interval works" with scenarios {
   set_time_limit(120s)
   var given = plan_at(air: 68.0, fruit_limit: 60.0, from: 80, to: 120, step: 20)
@@ -142,6 +167,30 @@ test "a lot whose last cart overheats isn't recommended, though its interval wor
 
     """
   expect run_plan(given, "--lot 1200") == CommandResult { exit_code: 1, stdout }
+}
+
+test "a lot that goes in too dry comes out after a minute, though its interval works"
+    with scenarios {
+  var given = plan_at(air: 20.0, fruit_limit: 68.0, from: 60, to: 60, step: 5)
+  given.outside.relative_humidity_percent = 95.0
+  given.fruit.start_moisture_percent = 17.0
+  stdout = """
+    Push  Stay    small   medium    large  Peak  Output    Fuel  Fuel  Verdict
+     min     h  % water  % water  % water    °C  kg/day  m3/day  m3/t
+      60  10.0     20.0     19.7     19.5  33.2    7446     0.0   0.0  workable
+
+    Cart   Load    In   Out    small   medium    large  Peak  Verdict
+             kg  h:mm  h:mm  % water  % water  % water    °C
+       1  300.0  0:00  0:01     17.1     17.1     17.1  29.7  too dry: small, medium, large
+
+    This lot is not workable. Carts outside the limits: 1 of 1.
+    The lot takes 0 h 1 min, and gives 300 kg of dried fruit for 0.0 m3 of fuel.
+    The fruit loses 0 kg of water, and the air gains 0 kg.
+
+    """
+
+  // The remainder is under a gram, and so gets no cart.
+  expect run_plan(given, "--lot 300.0009") == CommandResult { exit_code: 1, stdout }
 }
 
 test "if no interval works, a lot gets the usual report" with scenarios {
@@ -275,16 +324,38 @@ test "a cart whose turn comes while the tunnel is full goes in as another comes 
     with scenarios {
   set_time_limit(120s)
   given = plan_at(air: 65.0, fruit_limit: 68.0, from: 40, to: 40, step: 1)
-  result = run_plan(given, "--lot 4400 --start 4")
-  expect result.exit_code == 0 and result.stdout.contains("Recommended: start with 4 carts, ")
 
-  rows = result.stdout.lines()[6..21].map(line => line.words().list())
-  (times_in, times_out) = (rows.map(row => row[2]), rows.map(row => row[3]))
-  expect times_in[..10].join(" ") == "0:00 0:00 0:00 0:00 0:40 1:20 2:00 2:40 3:20 4:00"
+  // Carts 11 to 13 miss their turns, at 4:40, 5:20 and 6:00, and go in as carts 1 to 3 come out.
+  // The last two keep theirs.
+  stdout = """
+    Push  Stay    small   medium    large  Peak  Output    Fuel  Fuel  Verdict
+     min     h  % water  % water  % water    °C  kg/day  m3/day  m3/t
+      40   6.7     19.6     22.4     24.8  62.1    7650   353.2  46.2  workable
 
-  // The next three miss their turns, at 4:40, 5:20 and 6:00. The last two keep theirs.
-  expect times_in[10..13] == times_out[..3]
-  expect times_in[13..].join(" ") == "6:40 7:20"
+    Cart   Load    In    Out    small   medium    large  Peak  Verdict
+             kg  h:mm   h:mm  % water  % water  % water    °C
+       1  300.0  0:00   5:15     19.8     22.7     25.0  62.0  workable
+       2  300.0  0:00   5:38     19.9     22.7     25.0  62.1  workable
+       3  300.0  0:00   6:02     19.8     22.7     25.0  62.1  workable
+       4  300.0  0:00   6:25     19.9     22.7     25.0  62.1  workable
+       5  300.0  0:40   7:04     19.9     22.7     25.0  62.1  workable
+       6  300.0  1:20   7:45     19.9     22.7     25.0  62.0  workable
+       7  300.0  2:00   8:25     19.9     22.7     25.0  61.9  workable
+       8  300.0  2:40   9:04     19.8     22.7     25.0  61.8  workable
+       9  300.0  3:20   9:43     19.8     22.6     25.0  61.8  workable
+      10  300.0  4:00  10:21     19.8     22.6     25.0  61.7  workable
+      11  300.0  5:15  11:16     19.7     22.6     25.0  61.7  workable
+      12  300.0  5:38  11:47     19.7     22.6     25.0  61.7  workable
+      13  300.0  6:02  12:18     19.7     22.6     25.0  61.6  workable
+      14  300.0  6:40  12:53     19.7     22.6     25.0  61.6  workable
+      15  200.0  7:20  13:24     19.7     22.6     25.0  61.7  workable
+
+    Recommended: start with 4 carts, and put each in and take it out at its time.
+    The lot takes 13 h 24 min, and gives 3125 kg of dried fruit for 165.0 m3 of fuel.
+    The fruit loses 1275 kg of water, and the air gains 1275 kg.
+
+    """
+  expect run_plan(given, "--lot 4400 --start 4") == CommandResult { stdout }
 }
 
 test "a start that leaves some carts too wet isn't recommended" with scenarios {
