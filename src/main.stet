@@ -4,7 +4,7 @@ import system
 import ./lot { Start, Weight }
 import ./plan { Plan }
 import ./report
-import ./schedule
+import ./schedule { Job }
 import ./trial
 import ./verdict
 
@@ -121,13 +121,13 @@ fn schedule_lot(given: Plan, kg: Weight, start: Start) -> u8 {
     identical(weight, kg) and identical(full_kg, given.tunnel.cart_load_kg)
   }
 
-  claim before schedule.run(tried, interval, loads, together) {
-    identical(tried, given)
-      and together == start
-      and (last lot.split returned shared and identical(loads, shared))
+  claim before schedule.run(job) {
+    identical(job.plan, given)
+      and job.start == start
+      and (last lot.split returned shared and identical(job.loads, shared))
       and last trial.run_all returned trials
       and any best in trials {
-        verdict.is_shortest_workable(given.limits, trials, best) and best.minutes == interval
+        verdict.is_shortest_workable(given.limits, trials, best) and best.minutes == job.interval
       }
   }
 
@@ -151,7 +151,8 @@ fn schedule_lot(given: Plan, kg: Weight, start: Start) -> u8 {
   chosen = verdict.recommend(given.limits, trials)
     else return print_report(report.write(given, trials, none), is_recommended: false)
 
-  ran = schedule.run(given, chosen.minutes, loads, start) catch e { return stop(bad_input, "{e}") }
+  job = Job { plan: given, interval: chosen.minutes, loads, start }
+  ran = schedule.run(job) catch e { return stop(bad_input, "{e}") }
   is_recommended = ran.carts_outside(given.limits) == 0
   print_report(report.write_lot(given, trials, ran), is_recommended)
 }

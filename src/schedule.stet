@@ -15,6 +15,9 @@ const water_tolerance = 1e-6
 // The fuel may miss the heat by this share of its own heat plus enough to evaporate the lot.
 const fuel_tolerance = 1e-6
 
+// A lot to run, and how to run it.
+pub data Job { plan: Plan, interval: Minutes, loads: Loads, start: Start }
+
 // One cart's time in the tunnel. Minutes are counted from when the first cart goes in.
 pub data Stay {
   number: Int,  // from 0, in the order of going in
@@ -57,53 +60,39 @@ pub spec fn Schedule.meets_limits(self, limits: Limits) -> Bool {
 }
 
 // Rule 1 of NOTES.md, and the times: each of the lot's carts comes out once, in order.
-pub spec fn Schedule.is_of(
-  self,
-  plan: Plan,
-  interval: Minutes,
-  loads: [F64],
-  start: Start,
-) -> Bool {
-  @interval == interval
-    and @stays.size == loads.size
-    and are_on_time(@stays, plan, interval, loads, start)
+pub spec fn Schedule.is_of(self, job: Job) -> Bool {
+  @interval == job.interval and @stays.size == job.loads.size and are_on_time(@stays, job)
 }
 
 // Rule 7 of NOTES.md: a cart goes in at its turn, or else when the cart that had its place leaves.
-spec fn minute_to_go_in(
-  stays: [Stay],
-  plan: Plan,
-  interval: Minutes,
-  start: Start,
-  at: Int,
-) -> Int {
-  places = plan.tunnel.places
-  together = min(start, places)
-  turn = if at < together { 0 } else { (at - together + 1) * interval }
+spec fn minute_to_go_in(stays: [Stay], job: Job, at: Int) -> Int {
+  places = job.plan.tunnel.places
+  together = min(job.start, places)
+  turn = if at < together { 0 } else { (at - together + 1) * job.interval }
   if at < places { turn } else { max(turn, stays[at - places].out_minute) }
 }
 
-spec fn are_on_time(
-  stays: [Stay],
-  plan: Plan,
-  interval: Minutes,
-  loads: [F64],
-  start: Start,
-) -> Bool {
-  stays.size <= loads.size and every at, stay in stays {
+// The minute at which a cart has had its full stay.
+spec fn last_minute(job: Job, in_minute: Int) -> Int {
+  in_minute + job.plan.tunnel.places * job.interval
+}
+
+spec fn are_on_time(stays: [Stay], job: Job) -> Bool {
+  stays.size <= job.loads.size and every at, stay in stays {
     stay.number == at
-      and identical(stay.load_kg, loads[at])
-      and stay.sizes.size == plan.fruit.sizes.size
-      and stay.in_minute == minute_to_go_in(stays, plan, interval, start, at)
-      and stay.in_minute < stay.out_minute <= stay.in_minute + plan.tunnel.places * interval
+      and identical(stay.load_kg, job.loads[at])
+      and stay.sizes.size == job.plan.fruit.sizes.size
+      and stay.in_minute == minute_to_go_in(stays, job, at)
+      and stay.in_minute < stay.out_minute <= last_minute(job, stay.in_minute)
       and (at == 0 or stays[at - 1].out_minute <= stay.out_minute)
   }
 }
 
-spec fn none_left_early(stays: [Stay], plan: Plan, interval: Minutes) -> Bool {
+spec fn none_left_early(stays: [Stay], job: Job) -> Bool {
   every stay in stays {
-    stay.out_minute == stay.in_minute + plan.tunnel.places * interval
-      or every exit in stay.sizes { exit.moisture_percent <= plan.limits.max_moisture_percent }
+    stay.out_minute == last_minute(job, stay.in_minute) or every exit in stay.sizes {
+      exit.moisture_percent <= job.plan.limits.max_moisture_percent
+    }
   }
 }
 
@@ -116,18 +105,18 @@ pub spec fn Schedule.is_balanced(self, plan: Plan) -> Bool {
     and (paid_kj - found_kj).abs() <= 1e-6 * (paid_kj + 2501.0 * @load_kg())
 }
 
-pub fn run(plan: Plan, interval: Minutes, loads: Loads, start: Start = 1) -> Schedule {
-  claim if succeeds {
-    result.is_of(plan, interval, loads, start) and result.is_balanced(plan)
-  }
+pub fn run(job: Job) -> Schedule {
+  claim if succeeds { result.is_of(job) and result.is_balanced(job.plan) }
 
   // The burner runs for each minute until the last cart leaves.
   claim if succeeds { Tunnel.run_minute.calls.size == result.minutes() }
-  claim before Tunnel.run_minute(_, used, length) { identical(used, plan) and length == interval }
+  claim before Tunnel.run_minute(_, used, length) {
+    identical(used, job.plan) and length == job.interval
+  }
 
   // Rule 8 of NOTES.md: each minute is simulated with just the carts that the rows say are inside.
   claim if succeeds {
-    every Line.advance(ran) returned _ {
+    every RunningLot.advance(ran) returned _ {
       every at, stay in result.stays {
         ran.tunnel.holds(at) == (stay.in_minute < ran.now <= stay.out_minute)
       }
@@ -136,56 +125,58 @@ pub fn run(plan: Plan, interval: Minutes, loads: Loads, start: Start = 1) -> Sch
 
   // The packer is never told to put a cart in when every place is taken.
   claim if succeeds {
-    every at in plan.tunnel.places..loads.size {
-      result.stays[at - plan.tunnel.places].out_minute <= result.stays[at].in_minute
+    every at in job.plan.tunnel.places..job.loads.size {
+      result.stays[at - job.plan.tunnel.places].out_minute <= result.stays[at].in_minute
     }
   }
 
   // Nor to take out fruit that's too wet while it still has time to dry.
-  claim if succeeds { none_left_early(result.stays, plan, interval) }
+  claim if succeeds { none_left_early(result.stays, job) }
 
   // Starting with more carts never puts a cart in later, and starting with one never makes any
   // wait.
   claim if succeeds {
     every at, stay in result.stays {
-      stay.in_minute <= at * interval and if start == 1 { stay.in_minute == at * interval }
+      stay.in_minute <= at * job.interval
+        and if job.start == 1 { stay.in_minute == at * job.interval }
     }
   }
 
-  var line = Line { tunnel: Tunnel.new(plan) }
+  var running = RunningLot { tunnel: Tunnel.new(job.plan) }
   var heat_kj = 0.0, vented_kg = 0.0, vented_kj = 0.0, duct_kg = 0.0, duct_kj = 0.0
-  while line.stays.size < loads.size {
-    invariant line.is_sound(plan, interval, loads, start)
-    invariant Tunnel.run_minute.calls.size == line.now
-    invariant every Line.advance(ran) returned _ {
-      1 <= ran.now <= line.now
-        and every at in 0..loads.size { ran.tunnel.holds(at) == line.had_inside(at, ran.now - 1) }
+  while running.stays.size < job.loads.size {
+    invariant running.is_sound(job)
+    invariant Tunnel.run_minute.calls.size == running.now
+    invariant every RunningLot.advance(ran) returned _ {
+      1 <= ran.now <= running.now and every at in 0..job.loads.size {
+        ran.tunnel.holds(at) == running.had_inside(at, ran.now - 1)
+      }
     }
 
-    cycle = line.advance(plan, interval, loads, start)
+    cycle = running.advance(job)
     heat_kj += cycle.heat_kj
     vented_kg += cycle.vented_kg
     vented_kj += cycle.vented_kj
     duct_kg = cycle.duct_kg
     duct_kj = cycle.duct_kj
 
-    line.take_out_due(plan, interval, loads, start)
+    running.take_out_due(job)
   }
 
   schedule = Schedule {
-    interval,
-    stays: line.stays,
-    fuel: heater.fuel_for(plan.heat, heat_kj),
+    interval: job.interval,
+    stays: running.stays,
+    fuel: heater.fuel_for(job.plan.heat, heat_kj),
     air_gained_kg: vented_kg + duct_kg,
     air_gained_kj: vented_kj + duct_kj,
   }
 
-  schedule.check_balances(plan)
+  schedule.check_balances(job.plan)
   schedule
 }
 
 // A lot that's part of the way through the tunnel.
-type Line {
+type RunningLot {
   tunnel: Tunnel,
   now: Int = 0,
   in_minutes: List<Int> = [],  // of the carts that have gone in
@@ -193,43 +184,41 @@ type Line {
 }
 
 // So far each cart has gone in and come out at its time, and none is overdue.
-spec fn Line.is_sound(self, plan: Plan, interval: Minutes, loads: [F64], start: Start) -> Bool {
+spec fn RunningLot.is_sound(self, job: Job) -> Bool {
   (entered, departed) = (@tunnel.track.entered, @tunnel.track.departed)
-  @tunnel.follows(plan)
-    and @in_minutes.size == entered <= loads.size
+  @tunnel.follows(job.plan)
+    and @in_minutes.size == entered <= job.loads.size
     and @stays.size == departed
     and (every at, minute in @in_minutes {
-      minute == minute_to_go_in(@stays, plan, interval, start, at) and minute <= @now
+      minute == minute_to_go_in(@stays, job, at) and minute <= @now
     })
-    and (@is_full(plan)
-      or entered == loads.size
-      or @now <= minute_to_go_in(@stays, plan, interval, start, entered))
-    and (every minute in @in_minutes[departed..] { @now <= minute + plan.tunnel.places * interval })
-    and are_on_time(@stays, plan, interval, loads, start)
-    and none_left_early(@stays, plan, interval)
+    and (@is_full(job)
+      or entered == job.loads.size
+      or @now <= minute_to_go_in(@stays, job, entered))
+    and (every minute in @in_minutes[departed..] { @now <= last_minute(job, minute) })
+    and are_on_time(@stays, job)
+    and none_left_early(@stays, job)
     and every stay in @stays { stay.out_minute <= @now }
 }
 
 // No cart that's inside has had its full stay.
-spec fn Line.has_time_left(self, plan: Plan, interval: Minutes) -> Bool {
-  every minute in @in_minutes[@stays.size..] { @now < minute + plan.tunnel.places * interval }
+spec fn RunningLot.has_time_left(self, job: Job) -> Bool {
+  every minute in @in_minutes[@stays.size..] { @now < last_minute(job, minute) }
 }
 
-spec fn Line.had_inside(self, number: Int, minute: Int) -> Bool {
+spec fn RunningLot.had_inside(self, number: Int, minute: Int) -> Bool {
   0 <= number < @in_minutes.size
     and @in_minutes[number] <= minute
     and (number >= @stays.size or minute < @stays[number].out_minute)
 }
 
-fn Line.is_full(self, plan: Plan) -> Bool { @tunnel.track.carts.size == plan.tunnel.places }
+fn RunningLot.is_full(self, job: Job) -> Bool { @tunnel.track.carts.size == job.plan.tunnel.places }
 
 // Puts in any carts that are due, and runs for a minute.
-fn Line.advance(edit self, plan: Plan, interval: Minutes, loads: [F64], start: Start) -> Cycle {
-  proved require @is_sound(plan, interval, loads, start) and @has_time_left(plan, interval)
+fn RunningLot.advance(edit self, job: Job) -> Cycle {
+  proved require @is_sound(job) and @has_time_left(job)
   claim if succeeds {
-    @is_sound(plan, interval, loads, start)
-      and @now == old @now + 1
-      and identical(@stays, old @stays)
+    @is_sound(job) and @now == old @now + 1 and identical(@stays, old @stays)
   }
 
   claim if succeeds {
@@ -239,41 +228,43 @@ fn Line.advance(edit self, plan: Plan, interval: Minutes, loads: [F64], start: S
   claim if succeeds { Tunnel.run_minute.calls.size == 1 }
   claim every Tunnel.run_minute(simulated) returned _ { identical(simulated, @tunnel) }
   claim if succeeds {
-    every at in 0..loads.size {
+    every at in 0..job.loads.size {
       @tunnel.holds(at) == @had_inside(at, old @now) and every minute in 0..old @now {
         @had_inside(at, minute) == (old self).had_inside(at, minute)
       }
     }
   }
 
-  claim before Tunnel.run_minute(_, used, length) { identical(used, plan) and length == interval }
+  claim before Tunnel.run_minute(_, used, length) {
+    identical(used, job.plan) and length == job.interval
+  }
 
   // A cart whose turn has come waits while every place is taken.
-  while @in_minutes.size < loads.size and not @is_full(plan) {
-    invariant @is_sound(plan, interval, loads, start) and @has_time_left(plan, interval)
+  while @in_minutes.size < job.loads.size and not @is_full(job) {
+    invariant @is_sound(job) and @has_time_left(job)
 
     next = @in_minutes.size
-    if @now < turn_minute(plan, interval, start, next) { break }
+    if @now < turn_minute(job, next) { break }
 
-    @tunnel.put_in(plan, loads[next])
+    @tunnel.put_in(job.plan, job.loads[next])
     @in_minutes.push(@now)
   }
 
   @now += 1
-  @tunnel.run_minute(plan, interval)
+  @tunnel.run_minute(job.plan, job.interval)
 }
 
 // The first `start` carts go in together, or as many as fit. One more follows after each interval.
-fn turn_minute(plan: Plan, interval: Minutes, start: Start, number: Int) -> Int {
-  max(number + 1 - min(start, plan.tunnel.places), 0) * interval
+fn turn_minute(job: Job, number: Int) -> Int {
+  max(number + 1 - min(job.start, job.plan.tunnel.places), 0) * job.interval
 }
 
-fn Line.take_out_due(edit self, plan: Plan, interval: Minutes, loads: [F64], start: Start) {
-  proved require @is_sound(plan, interval, loads, start)
+fn RunningLot.take_out_due(edit self, job: Job) {
+  proved require @is_sound(job)
   proved require every minute in @in_minutes { minute < @now }
-  claim @is_sound(plan, interval, loads, start) and @now == old @now
-  claim @has_time_left(plan, interval)
-  claim every at in 0..loads.size {
+  claim @is_sound(job) and @now == old @now
+  claim @has_time_left(job)
+  claim every at in 0..job.loads.size {
     every minute in 0..@now { @had_inside(at, minute) == (old self).had_inside(at, minute) }
   }
 
@@ -281,30 +272,31 @@ fn Line.take_out_due(edit self, plan: Plan, interval: Minutes, loads: [F64], sta
 
   // No cart is kept in that could come out.
   claim if @tunnel.track.carts.first() is some(front) {
-    not is_due(plan, interval, front.load, @now - @in_minutes[front.number])
+    not is_due(job, front.load, @now - @in_minutes[front.number])
   }
 
   while @tunnel.track.carts.first() is some(front) {
     in_minute = @in_minutes[front.number]
-    if not is_due(plan, interval, front.load, @now - in_minute) { break }
+    if not is_due(job, front.load, @now - in_minute) { break }
 
     cart = @tunnel.take_out()
-    @stays.push(measure(plan, cart, loads[cart.number], in_minute, @now))
+    @stays.push(measure(job, cart, in_minute, @now))
   }
 }
 
 // Whether the front cart comes out, after `stayed` minutes inside.
-fn is_due(plan: Plan, interval: Minutes, load: Load, stayed: Int) -> Bool {
+fn is_due(job: Job, load: Load, stayed: Int) -> Bool {
   claim result
-    == (stayed >= plan.tunnel.places * interval or every batch in load.batches {
-      batch.moisture_percent() <= plan.limits.max_moisture_percent
+    == (stayed >= job.plan.tunnel.places * job.interval or every batch in load.batches {
+      batch.moisture_percent() <= job.plan.limits.max_moisture_percent
     })
 
-  stayed >= plan.tunnel.places * interval
-    or not exits_of(load).any(exit => has_fault(plan.limits, exit, :too_wet))
+  stayed >= job.plan.tunnel.places * job.interval
+    or not exits_of(load).any(exit => has_fault(job.plan.limits, exit, :too_wet))
 }
 
-fn measure(plan: Plan, cart: Cart<Load>, load_kg: F64, in_minute: Int, out_minute: Int) -> Stay {
+fn measure(job: Job, cart: Cart<Load>, in_minute: Int, out_minute: Int) -> Stay {
+  load_kg = job.loads[cart.number]
   Stay {
     number: cart.number,
     load_kg,
@@ -312,7 +304,7 @@ fn measure(plan: Plan, cart: Cart<Load>, load_kg: F64, in_minute: Int, out_minut
     out_minute,
     sizes: exits_of(cart.load),
     dried_kg: cart.load.weight_kg(),
-    carried_off_kj: cart.load.stored_kj() - Load.weighing(plan, load_kg).stored_kj(),
+    carried_off_kj: cart.load.stored_kj() - Load.weighing(job.plan, load_kg).stored_kj(),
   }
 }
 

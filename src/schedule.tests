@@ -2,12 +2,16 @@ import ./model
 import ./plan { Direction }
 import ./samples { Level, example_plan, one_size, short_plan }
 
+fn run_lot(plan: Plan, interval: Minutes, loads: Loads, start: Start = 1) -> Schedule {
+  run(Job { plan, interval, loads, start })
+}
+
 fn times(schedule: Schedule) -> List<(Int, Int)> {
   schedule.stays.map(stay => (stay.in_minute, stay.out_minute))
 }
 
 test "each cart comes out when its largest size is dry enough" {
-  schedule = run(example_plan(), 40, [300.0, 300.0, 85.0])
+  schedule = run_lot(example_plan(), 40, [300.0, 300.0, 85.0])
   expect times(schedule) == [(0, 293), (40, 345), (80, 385)]
   expect schedule.stays.all(stay => 24.9 < stay.sizes[2].moisture_percent <= 25.0)
   expect schedule.minutes() == 385
@@ -15,7 +19,7 @@ test "each cart comes out when its largest size is dry enough" {
 }
 
 test "a cart that's still too wet comes out after its full stay, as the next takes its place" {
-  schedule = run(short_plan(), 10, List.filled(5, 300.0))
+  schedule = run_lot(short_plan(), 10, List.filled(5, 300.0))
   expect times(schedule) == [(0, 30), (10, 40), (20, 50), (30, 60), (40, 70)]
   expect schedule.stays.all(stay => stay.sizes[0].moisture_percent > 25.0)
 }
@@ -25,7 +29,7 @@ test "a cart that's dry enough waits for the one ahead, and they leave in the sa
   var plan = example_plan()
   plan.tunnel.air_direction = :with_carts
   plan.air.flow_m3_per_hour = 1500.0
-  [first, second] = run(plan, 100, [300.0, 10.0]).stays else panic("there are two carts")
+  [first, second] = run_lot(plan, 100, [300.0, 10.0]).stays else panic("there are two carts")
   expect first.out_minute == second.out_minute < 1000
   expect first.sizes[2].moisture_percent > 24.9 and second.sizes[2].moisture_percent < 24.0
 }
@@ -34,36 +38,36 @@ test "fruit that goes in dry enough stays a minute, and the burner runs on in th
   var plan = example_plan()
   plan.fruit.start_moisture_percent = 20.0
   plan.air.reused_percent = 0.0
-  schedule = run(plan, 60, [300.0, 300.0])
+  schedule = run_lot(plan, 60, [300.0, 300.0])
   expect times(schedule) == [(0, 1), (60, 61)]
-  expect schedule.fuel.is_near(61.0 * run(plan, 60, [300.0]).fuel, 1e-9)
+  expect schedule.fuel.is_near(61.0 * run_lot(plan, 60, [300.0]).fuel, 1e-9)
 }
 
 test "the first carts go in together, and one more after each interval" {
-  schedule = run(short_plan(), 200, List.filled(4, 300.0), start: 2)
+  schedule = run_lot(short_plan(), 200, List.filled(4, 300.0), start: 2)
   expect schedule.stays.map(stay => stay.in_minute) == [0, 0, 200, 400]
 }
 
 test "a cart waits while the tunnel is full, and its full stay counts from when it goes in" {
-  schedule = run(short_plan(), 10, List.filled(6, 300.0), start: 2)
+  schedule = run_lot(short_plan(), 10, List.filled(6, 300.0), start: 2)
   expect times(schedule) == [(0, 30), (0, 30), (10, 40), (30, 60), (30, 60), (40, 70)]
 }
 
 test "no more carts start than the tunnel has places" {
-  schedule = run(short_plan(), 10, List.filled(5, 300.0), start: each(3, 4, Int.max_value()))
+  schedule = run_lot(short_plan(), 10, List.filled(5, 300.0), start: each(3, 4, Int.max_value()))
   expect times(schedule) == [(0, 30), (0, 30), (0, 30), (30, 60), (30, 60)]
 }
 
 test "a cart that didn't fit at the start has its turn an interval later, though a place is free" {
   var plan = short_plan()
   plan.fruit.start_moisture_percent = 20.0
-  schedule = run(plan, 60, List.filled(5, 300.0), start: 5)
+  schedule = run_lot(plan, 60, List.filled(5, 300.0), start: 5)
   expect times(schedule) == [(0, 1), (0, 1), (0, 1), (60, 61), (120, 121)]
 }
 
 test "a lot gets no answer if its water or its fuel is a thousandth out" {
   plan = short_plan()
-  good = run(plan, 130, [300.0])
+  good = run_lot(plan, 130, [300.0])
   error = each(0.999, 1.001)
   expect Schedule { ..good, air_gained_kg: good.air_gained_kg * error }.check_balances(
     plan
@@ -76,7 +80,7 @@ test "a lot gets no answer if its water or its fuel is a thousandth out" {
 test "fuel that's too much to count gives no answer" {
   var plan = short_plan()
   plan.heat.kwh_per_fuel_unit = 1e-310
-  expect run(plan, 10, [300.0]) fails Overflow {}
+  expect run_lot(plan, 10, [300.0]) fails Overflow {}
 }
 
 type Few = Int where 1 <= it <= 4
@@ -107,7 +111,7 @@ test "at any setting, a lot fits in the tunnel, and its water and heat are found
   interval = pace.of(1, 200, 10_080)
   loads = List.filled(carts, 300.0) + [last_load.of(0.001, 85.0, 300.0)]
 
-  schedule = run(plan, interval, loads, start)
+  schedule = run_lot(plan, interval, loads, start)
   expect schedule.stays.map(stay => stay.load_kg) == loads
   for stay in schedule.stays {
     inside = schedule.stays.count(other => other.in_minute <= stay.in_minute < other.out_minute)
@@ -152,7 +156,7 @@ test "agrees with the plain model when several carts start together" {
 
 fn expect_as_in_model(plan: Plan, interval: Minutes, start: Start) {
   loads: Loads = [300.0, 300.0, 300.0, 300.0, 85.0]
-  schedule = run(plan, interval, loads, start)
+  schedule = run_lot(plan, interval, loads, start)
   expected = model.run_lot(plan, interval, loads, start)
   expect schedule.stays.size == expected.carts.size
   for number, stay in schedule.stays {
