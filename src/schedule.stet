@@ -6,7 +6,7 @@ import ./lot { Loads, Start }
 import ./plan { Limits, Minutes, Plan }
 import ./track { Cart }
 import ./trial { Exits, Overflow, exits_of }
-import ./tunnel { Cycle, HeatUnbalanced, Tunnel, Unbalanced }
+import ./tunnel { Cycle, Duct, HeatUnbalanced, Tunnel, Unbalanced }
 import ./verdict { has_fault }
 
 // Over the lot, the fruit's loss and the air's gain may differ by this share of its weight.
@@ -143,7 +143,7 @@ pub fn run(job: Job) -> Schedule {
   }
 
   var running = RunningLot { tunnel: Tunnel.new(job.plan) }
-  var heat_kj = 0.0, vented_kg = 0.0, vented_kj = 0.0, duct_kg = 0.0, duct_kj = 0.0
+  var sums = Sums {}, duct = Duct { water_kg: 0.0, heat_kj: 0.0 }
   while running.stays.size < job.loads.size {
     invariant running.is_sound(job)
     invariant Tunnel.run_minute.calls.size == running.now
@@ -154,11 +154,8 @@ pub fn run(job: Job) -> Schedule {
     }
 
     cycle = running.advance(job)
-    heat_kj += cycle.heat_kj
-    vented_kg += cycle.vented_kg
-    vented_kj += cycle.vented_kj
-    duct_kg = cycle.duct_kg
-    duct_kj = cycle.duct_kj
+    sums.add(cycle)
+    duct = cycle.duct  // Only the last minute's counts, since the air of earlier ones has moved on.
 
     running.take_out_due(job)
   }
@@ -166,13 +163,22 @@ pub fn run(job: Job) -> Schedule {
   schedule = Schedule {
     interval: job.interval,
     stays: running.stays,
-    fuel: heater.fuel_for(job.plan.heat, heat_kj),
-    air_gained_kg: vented_kg + duct_kg,
-    air_gained_kj: vented_kj + duct_kj,
+    fuel: heater.fuel_for(job.plan.heat, sums.heat_kj),
+    air_gained_kg: sums.vented_kg + duct.water_kg,
+    air_gained_kj: sums.vented_kj + duct.heat_kj,
   }
 
   schedule.check_balances(job.plan)
   schedule
+}
+
+// What the burner has given and the vent has let out, over a lot's minutes so far.
+type Sums { heat_kj: F64 = 0.0, vented_kg: F64 = 0.0, vented_kj: F64 = 0.0 }
+
+fn Sums.add(edit self, cycle: Cycle) {
+  @heat_kj += cycle.heat_kj
+  @vented_kg += cycle.vented_kg
+  @vented_kj += cycle.vented_kj
 }
 
 // A lot that's part of the way through the tunnel.

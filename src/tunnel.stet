@@ -33,11 +33,11 @@ pub data Cycle {
   kept_kj: F64,    // what the fruit and the air in the duct gained
 
   is_burner_at_limit: Bool,  // it gave its full `max_output_kw` throughout
-
-  // The water and the heat in the air that's still in the duct at the end.
-  duct_kg: F64,
-  duct_kj: F64,
+  duct: Duct,                // at the end
 }
+
+// What's in the air that has left the carts, and hasn't yet been vented or reused.
+pub data Duct { water_kg: F64, heat_kj: F64 }
 
 // Only numbers too extreme for floats are known to cause this.
 pub data Unbalanced { fruit_lost_kg: F64, air_gained_kg: F64 }
@@ -121,13 +121,15 @@ pub fn Tunnel.take_out(edit self) -> Cart<Load> {
 
 fn Tunnel.water_kg(self) -> F64 { @track.carts.sum(cart => cart.load.water_kg()) }
 
-// The dry air of the last step's exhaust, which is still in the duct.
-fn Tunnel.duct_air_kg(self, step_seconds: F64) -> F64 { @exhaust.kg_per_second * step_seconds }
+// The duct holds the last step's exhaust.
+fn Tunnel.duct(self, step_seconds: F64) -> Duct {
+  air_kg = @exhaust.kg_per_second * step_seconds
+  Duct { water_kg: air_kg * @exhaust.air.humidity, heat_kj: air_kg * @exhaust.air.enthalpy() }
+}
 
 // The heat in the fruit, and in the duct.
 fn Tunnel.stored_kj(self, step_seconds: F64) -> F64 {
-  @track.carts.sum(cart => cart.load.stored_kj())
-    + @duct_air_kg(step_seconds) * @exhaust.air.enthalpy()
+  @track.carts.sum(cart => cart.load.stored_kj()) + @duct(step_seconds).heat_kj
 }
 
 table air_inlet(direction: Direction) -> End {
@@ -219,8 +221,6 @@ fn Tunnel.run_in_steps(edit self, plan: Plan, minutes: Minutes, steps: Int) -> C
   is_heat_found = (heat_kj - found_kj).abs() <= heat_tolerance * heat_scale_kj(plan, heat_kj)
   if not is_heat_found { fail HeatUnbalanced { heat_kj, found_kj } }
 
-  duct_kg = @duct_air_kg(seconds) * @exhaust.air.humidity
-  duct_kj = @duct_air_kg(seconds) * @exhaust.air.enthalpy()
   Cycle {
     fruit_lost_kg,
     air_gained_kg,
@@ -229,7 +229,6 @@ fn Tunnel.run_in_steps(edit self, plan: Plan, minutes: Minutes, steps: Int) -> C
     vented_kj,
     kept_kj,
     is_burner_at_limit,
-    duct_kg,
-    duct_kj,
+    duct: @duct(seconds),
   }
 }

@@ -173,11 +173,11 @@ test "a cart's water and the burner's heat are in the vented air or still in the
   start_kj = tunnel.fruit_kj()
   cycle = tunnel.run_minute(plan, interval: 40)
   load = tunnel.take_out().load
-  expect cycle.duct_kg > 0.5
-  expect (36.0 - load.water_kg()).is_near(cycle.vented_kg + cycle.duct_kg, 1e-9)
+  expect cycle.duct.water_kg > 0.5
+  expect (36.0 - load.water_kg()).is_near(cycle.vented_kg + cycle.duct.water_kg, 1e-9)
 
   warmed_kj = fruit_heat_kj(load.batches) - start_kj
-  expect cycle.heat_kj.is_near(cycle.vented_kj + cycle.duct_kj + warmed_kj, 1e-6)
+  expect cycle.heat_kj.is_near(cycle.vented_kj + cycle.duct.heat_kj + warmed_kj, 1e-6)
 }
 
 test "an empty tunnel still burns fuel" {
