@@ -5,6 +5,12 @@ import ./plan { Plan }
 
 pub type Load { pub readonly batches: List<Batch> }  // in the order of the plan's sizes
 
+// One size of fruit, as it leaves.
+pub data Exit { moisture_percent: F64, peak_celsius: F64 }
+
+// With none, there would be no size at fault, and so the cart would pass for workable.
+pub type Exits = List<Exit> where not it.is_empty()
+
 // A full cart of wet fruit.
 pub fn Load.new(plan: Plan) -> Load {
   claim result.has_sizes_of(plan)
@@ -29,6 +35,19 @@ pub fn Load.water_kg(self) -> F64 { @batches.sum(batch => batch.water_kg()) }
 pub fn Load.weight_kg(self) -> F64 { @batches.sum(batch => batch.dry_kg) + @water_kg() }
 
 pub fn Load.stored_kj(self) -> F64 { @batches.sum(batch => batch.stored_kj()) }
+
+// How each size would leave, if the cart came out now.
+pub fn Load.exits(self) -> Exits {
+  claim result.size == @batches.size and every at, batch in @batches {
+    identical(result[at].moisture_percent, batch.moisture_percent())
+      and identical(result[at].peak_celsius, batch.peak_celsius)
+  }
+
+  @batches.map(batch => Exit {
+    moisture_percent: batch.moisture_percent(),
+    peak_celsius: batch.peak_celsius,
+  })
+}
 
 // Blows `air_kg` of air through the cart in one step, and returns it as the next cart will get it.
 //

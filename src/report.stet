@@ -3,9 +3,10 @@ part lot_report
 
 import unicode
 import ./advice
+import ./load { Exit, Exits }
 import ./plan { Plan }
 import ./schedule { Schedule, Stay }
-import ./trial { Exit, Exits, Trial }
+import ./trial { Trial }
 import ./verdict { Fault }
 
 pub fn write(plan: Plan, trials: [Trial], chosen: Trial?) -> Text {

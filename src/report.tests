@@ -1,6 +1,5 @@
 import ./samples { example_plan, made_up_trial }
 import ./plan { Minutes }
-import ./trial { Exit }
 
 test "each row names the sizes that are at fault" {
   trials = [

@@ -1,6 +1,7 @@
 import ./batch { Batch }
+import ./load { Exit }
 import ./plan { FruitSize, Minutes, Plan, Sizes }
-import ./trial { Exit, Trial }
+import ./trial { Trial }
 
 pub const example: [u8] = embed "../examples/malatya.json"
 

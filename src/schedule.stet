@@ -1,11 +1,11 @@
 // Runs a whole lot, from an empty tunnel to an empty one, and records when each cart comes out.
 import ./air { latent_heat }
 import ./heater
-import ./load { Load }
+import ./load { Exits, Load }
 import ./lot { Loads, Start }
 import ./plan { Limits, Minutes, Plan }
 import ./track { Cart }
-import ./trial { Exits, Overflow, exits_of }
+import ./trial { Overflow }
 import ./tunnel { Cycle, Duct, HeatUnbalanced, Tunnel, Unbalanced }
 import ./verdict { has_fault }
 
@@ -298,7 +298,7 @@ fn is_due(job: Job, load: Load, stayed: Int) -> Bool {
     })
 
   stayed >= job.plan.tunnel.places * job.interval
-    or not exits_of(load).any(exit => has_fault(job.plan.limits, exit, :too_wet))
+    or not load.exits().any(exit => has_fault(job.plan.limits, exit, :too_wet))
 }
 
 fn measure(job: Job, cart: Cart<Load>, in_minute: Int, out_minute: Int) -> Stay {
@@ -308,7 +308,7 @@ fn measure(job: Job, cart: Cart<Load>, in_minute: Int, out_minute: Int) -> Stay 
     load_kg,
     in_minute,
     out_minute,
-    sizes: exits_of(cart.load),
+    sizes: cart.load.exits(),
     dried_kg: cart.load.weight_kg(),
     carried_off_kj: cart.load.stored_kj() - Load.weighing(job.plan, load_kg).stored_kj(),
   }

@@ -1,7 +1,7 @@
 // Tries one push interval: starts an empty tunnel, and pushes until each cart is like the last.
 import cores
 import ./heater
-import ./load { Load }
+import ./load { Exits, Load }
 import ./plan { Minutes, Plan }
 import ./tunnel { Cycle, Tunnel, heat_scale_kj }
 
@@ -16,24 +16,6 @@ const vent_tolerance = 1e-5
 
 // And the fuel pays for the heat that leaves, to within this share of `heat_scale_kj`.
 const fuel_tolerance = 1e-4
-
-// One size of fruit, as it leaves.
-pub data Exit { moisture_percent: F64, peak_celsius: F64 }
-
-// With none, there would be no size at fault, and so the trial would pass for workable.
-pub type Exits = List<Exit> where not it.is_empty()
-
-pub fn exits_of(load: Load) -> Exits {
-  claim result.size == load.batches.size and every at, batch in load.batches {
-    identical(result[at].moisture_percent, batch.moisture_percent())
-      and identical(result[at].peak_celsius, batch.peak_celsius)
-  }
-
-  load.batches.map(batch => Exit {
-    moisture_percent: batch.moisture_percent(),
-    peak_celsius: batch.peak_celsius,
-  })
-}
 
 // The last cart of a run, and the interval that ended as it left.
 pub data Trial {
@@ -86,7 +68,7 @@ fn measure(plan: Plan, minutes: Minutes, load: Load, cycle: Cycle) -> Trial {
   trial = Trial {
     minutes,
     is_steady: false,
-    sizes: exits_of(load),
+    sizes: load.exits(),
     dried_kg: load.weight_kg(),
     lost_kg: plan.tunnel.cart_load_kg - load.weight_kg(),
     vented_kg: cycle.vented_kg,

@@ -1,3 +1,4 @@
+import ./load { Exit }
 import ./model
 import ./plan { Direction, Intervals }
 import ./samples { Level, example_plan, one_size, short_plan }

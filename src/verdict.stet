@@ -1,6 +1,7 @@
 // Judges trials against the operator's limits, and picks the interval to recommend.
+import ./load { Exit }
 import ./plan { Limits }
-import ./trial { Exit, Trial }
+import ./trial { Trial }
 
 pub table Fault | words: Str {
   too_wet       | "too wet"
