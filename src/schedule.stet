@@ -1,19 +1,12 @@
 // Runs a whole lot, from an empty tunnel to an empty one, and records when each cart comes out.
-import ./air { latent_heat }
+import ./balance { Balance, Overflow, heat_from_fuel_kj }
 import ./heater
 import ./load { Exits, Load }
 import ./lot { Loads, Start }
 import ./plan { Limits, Minutes, Plan }
 import ./track { Cart }
-import ./trial { Overflow }
-import ./tunnel { Cycle, Duct, HeatUnbalanced, Tunnel, Unbalanced }
+import ./tunnel { Cycle, Duct, Tunnel }
 import ./verdict { has_fault }
-
-// Over the lot, the fruit's loss and the air's gain may differ by this share of its weight.
-const water_tolerance = 1e-6
-
-// The fuel may miss the heat by this share of its own heat plus enough to evaporate the lot.
-const fuel_tolerance = 1e-6
 
 // A lot to run, and how to run it.
 pub data Job { plan: Plan, interval: Minutes, loads: Loads, start: Start }
@@ -314,20 +307,21 @@ fn measure(job: Job, cart: Cart<Load>, in_minute: Int, out_minute: Int) -> Stay 
   }
 }
 
-// This starts from the fuel that's reported, so it checks the sum that gave that too.
 fn Schedule.check_balances(self, plan: Plan) {
   claim succeeds == @is_balanced(plan)
 
-  is_water_found = (@lost_kg() - @air_gained_kg).abs() <= water_tolerance * @load_kg()
-  if not is_water_found {
-    fail Unbalanced { fruit_lost_kg: @lost_kg(), air_gained_kg: @air_gained_kg }
+  balance = Balance {
+    span: :lot,
+    load_kg: @load_kg(),
+    fruit_lost_kg: @lost_kg(),
+    air_gained_kg: @air_gained_kg,
+    heat_kj: heat_from_fuel_kj(plan.heat, @fuel),
+    found_kj: @air_gained_kj + @stays.sum(stay => stay.carried_off_kj),
   }
 
-  paid_kj = @fuel * plan.heat.kwh_per_fuel_unit * plan.heat.efficiency_percent / 100.0 * 3600.0
-  if not paid_kj.is_finite() { fail Overflow {} }
+  balance.check_water()
 
-  found_kj = @air_gained_kj + @stays.sum(stay => stay.carried_off_kj)
-  scale_kj = paid_kj + latent_heat * @load_kg()
-  is_heat_found = (paid_kj - found_kj).abs() <= fuel_tolerance * scale_kj
-  if not is_heat_found { fail HeatUnbalanced { heat_kj: paid_kj, found_kj } }
+  // Infinite fuel would make the heat's tolerance infinite too.
+  if not balance.heat_kj.is_finite() { fail Overflow {} }
+  balance.check_heat()
 }

@@ -1,3 +1,4 @@
+import ./balance { HeatUnbalanced, WaterUnbalanced }
 import ./model
 import ./plan { Direction }
 import ./samples { Level, example_plan, one_size, short_plan }
@@ -69,12 +70,11 @@ test "a lot gets no answer if its water or its fuel is a thousandth out" {
   plan = short_plan()
   good = run_lot(plan, 130, [300.0])
   error = each(0.999, 1.001)
-  expect Schedule { ..good, air_gained_kg: good.air_gained_kg * error }.check_balances(
-    plan
-  ) fails Unbalanced { .. }
-  expect Schedule { ..good, fuel: good.fuel * error }.check_balances(plan) fails HeatUnbalanced {
-    ..,
-  }
+  wrong_water = Schedule { ..good, air_gained_kg: good.air_gained_kg * error }
+  expect wrong_water.check_balances(plan) fails WaterUnbalanced { .. }
+
+  wrong_fuel = Schedule { ..good, fuel: good.fuel * error }
+  expect wrong_fuel.check_balances(plan) fails HeatUnbalanced { .. }
 }
 
 test "fuel that's too much to count gives no answer" {

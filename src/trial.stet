@@ -1,21 +1,16 @@
 // Tries one push interval: starts an empty tunnel, and pushes until each cart is like the last.
 import cores
+import ./balance { Balance, Overflow, heat_from_fuel_kj }
 import ./heater
 import ./load { Exits, Load }
 import ./plan { Minutes, Plan }
-import ./tunnel { Cycle, Tunnel, heat_scale_kj }
+import ./tunnel { Cycle, Tunnel }
 
 // A round is as many pushes as there are places. Most tunnels settle in under ten.
 pub const max_rounds = 200
 
 // In steady running, a whole round of carts leaves within this many degrees and points of moisture.
 const exit_tolerance = 0.002
-
-// The water that a cart lost then also leaves by the vent, to within this share of the load.
-const vent_tolerance = 1e-5
-
-// And the fuel pays for the heat that leaves, to within this share of `heat_scale_kj`.
-const fuel_tolerance = 1e-4
 
 // The last cart of a run, and the interval that ended as it left.
 pub data Trial {
@@ -34,14 +29,6 @@ pub fn Trial.carts_per_day(self) -> F64 { 24.0 * 60.0 / F64(@minutes) }
 pub fn Trial.dried_kg_per_day(self) -> F64 { @dried_kg * @carts_per_day() }
 pub fn Trial.fuel_per_day(self) -> F64 { @fuel * @carts_per_day() }
 pub fn Trial.fuel_per_tonne(self) -> F64 { @fuel / @dried_kg * 1000.0 }
-
-pub data Overflow {}
-
-pub Overflow is Shown {
-  fn text(self) -> LogLine {
-    "the totals are too large to work out. Look for an extreme number in the plan"
-  }
-}
 
 fn measure(plan: Plan, minutes: Minutes, load: Load, cycle: Cycle) -> Trial {
   proved require load.has_sizes_of(plan)
@@ -99,15 +86,16 @@ spec fn Trial.is_like(self, earlier: Trial) -> Bool {
   }
 }
 
-// Carts can look alike while water still builds up behind them. This tells the two apart.
-fn Trial.vents_its_water(self, plan: Plan) -> Bool {
-  (@lost_kg - @vented_kg).abs() <= vent_tolerance * plan.tunnel.cart_load_kg
-}
-
-// This starts from the fuel that's reported, so it checks the sum that gave that too.
-fn Trial.pays_for_its_heat(self, plan: Plan) -> Bool {
-  paid_kj = @fuel * plan.heat.kwh_per_fuel_unit * plan.heat.efficiency_percent / 100.0 * 3600.0
-  (paid_kj - @carried_off_kj).abs() <= fuel_tolerance * heat_scale_kj(plan, paid_kj)
+// Carts can look alike while water or heat still builds up behind them. This tells the two apart.
+fn Trial.balance(self, plan: Plan) -> Balance {
+  Balance {
+    span: :steady_interval,
+    load_kg: plan.tunnel.cart_load_kg,
+    fruit_lost_kg: @lost_kg,
+    air_gained_kg: @vented_kg,
+    heat_kj: heat_from_fuel_kj(plan.heat, @fuel),
+    found_kj: @carried_off_kj,
+  }
 }
 
 // Rule 5 of NOTES.md, for the figures that are reported.
@@ -171,12 +159,14 @@ fn next_round(edit tunnel: Tunnel, plan: Plan, minutes: Minutes, earlier: Trial)
     result.minutes == minutes and result.sizes.size == plan.fruit.sizes.size
   }
 
-  claim if succeeds and result.is_steady { result.is_balanced(plan) }
   claim if succeeds { next_cart.calls.size == plan.tunnel.places }
   claim if succeeds {
     result.is_steady
       == (result.is_balanced(plan) and every next_cart returned cart { cart.is_like(earlier) })
   }
+
+  // This follows from the claim above, but without it the proof of `run` needs a long search.
+  claim if succeeds and result.is_steady { result.is_balanced(plan) }
 
   var latest = copy earlier, is_alike = true
   for _ in 0..plan.tunnel.places {
@@ -186,7 +176,8 @@ fn next_round(edit tunnel: Tunnel, plan: Plan, minutes: Minutes, earlier: Trial)
     is_alike = is_alike and latest.repeats(earlier)
   }
 
-  is_steady = is_alike and latest.vents_its_water(plan) and latest.pays_for_its_heat(plan)
+  balance = latest.balance(plan)
+  is_steady = is_alike and balance.finds_its_water() and balance.finds_its_heat()
   Trial { ..latest, is_steady }
 }
 

@@ -62,8 +62,10 @@ test "a slow tunnel is given time to settle, and then its figures hold for later
 test "a run isn't steady if its fuel is a thousandth too little or too much" {
   plan = short_plan()
   trial = run(plan, 130)
-  expect trial.pays_for_its_heat(plan)
-  expect not Trial { ..trial, fuel: trial.fuel * each(0.999, 1.001) }.pays_for_its_heat(plan)
+  expect trial.balance(plan).finds_its_heat()
+
+  wrong = Trial { ..trial, fuel: trial.fuel * each(0.999, 1.001) }
+  expect not wrong.balance(plan).finds_its_heat()
 }
 
 test "a burner is at its limit only if it's there for the whole of the last interval" {

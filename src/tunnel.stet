@@ -1,5 +1,5 @@
 // The running tunnel: carts on the track, and air that goes round through them and the heater.
-import ./air { latent_heat }
+import ./balance { Balance }
 import ./heater { Stream }
 import ./load { Load }
 import ./plan { Direction, Minutes, Plan }
@@ -11,12 +11,6 @@ const steps_per_stay = 2000
 // Air takes a step to go round, so air that's reused holds its water and heat for many steps. That
 // delay comes from the method. To keep it short, all the air is replaced this often in a stay.
 const air_changes_per_stay = 500.0
-
-// The fruit's loss and the air's gain may differ by this share of one cart's load.
-const water_tolerance = 1e-6
-
-// The burner's heat and the heat that's found may differ by this share of `heat_scale_kj`.
-const heat_tolerance = 1e-6
 
 pub type Tunnel {
   pub readonly track: Track<Load>,
@@ -39,15 +33,6 @@ pub data Cycle {
 // What's in the air that has left the carts, and hasn't yet been vented or reused.
 pub data Duct { water_kg: F64, heat_kj: F64 }
 
-// Only numbers too extreme for floats are known to cause this.
-pub data Unbalanced { fruit_lost_kg: F64, air_gained_kg: F64 }
-
-pub Unbalanced is Shown {
-  fn text(self) -> LogLine {
-    "the water doesn't balance: the fruit lost {@fruit_lost_kg} kg, and the air gained {@air_gained_kg} kg. Look for an extreme number in the plan"
-  }
-}
-
 // It has as many places as the plan says, and every cart in it carries all of the plan's sizes.
 pub spec fn Tunnel.follows(self, plan: Plan) -> Bool {
   @track.places == plan.tunnel.places
@@ -56,20 +41,6 @@ pub spec fn Tunnel.follows(self, plan: Plan) -> Bool {
 
 // Whether the cart with this number is on the track.
 pub spec fn Tunnel.holds(self, number: Int) -> Bool { @track.departed <= number < @track.entered }
-
-pub data HeatUnbalanced { heat_kj: F64, found_kj: F64 }
-
-pub HeatUnbalanced is Shown {
-  fn text(self) -> LogLine {
-    "the heat doesn't balance: the burner gave {@heat_kj} kJ, and the air and the fruit took {@found_kj} kJ. Look for an extreme number in the plan"
-  }
-}
-
-// What an error in the heat is measured against: the burner's own, and enough to evaporate a cart's
-// load. The second part keeps it above zero when the burner is off.
-pub fn heat_scale_kj(plan: Plan, heat_kj: F64) -> F64 {
-  heat_kj + latent_heat * plan.tunnel.cart_load_kg
-}
 
 // Every simulation begins here.
 pub fn Tunnel.new(plan: Plan) -> Tunnel {
@@ -157,15 +128,12 @@ pub fn Tunnel.run(edit self, plan: Plan, minutes: Minutes) -> Cycle {
 
   claim if succeeds {
     identical(result.fruit_lost_kg, (old self).water_kg() - @water_kg())
-      and (result.fruit_lost_kg - result.air_gained_kg).abs() <= 1e-6 * plan.tunnel.cart_load_kg
+      and result.is_balanced(plan)
   }
 
-  claim if succeeds {
-    (result.heat_kj - (result.vented_kj + result.kept_kj)).abs()
-      <= 1e-6 * (result.heat_kj + 2501.0 * plan.tunnel.cart_load_kg)
-  }
-
-  @run_in_steps(plan, minutes, steps_between_pushes(plan, minutes))
+  cycle = @run_in_steps(plan, minutes, steps_between_pushes(plan, minutes))
+  cycle.check_balances(plan)
+  cycle
 }
 
 // Runs the fan and the burner for one minute of a lot whose carts go in `interval` minutes apart.
@@ -175,19 +143,22 @@ pub fn Tunnel.run_minute(edit self, plan: Plan, interval: Minutes) -> Cycle {
   claim @track.entered == (old self).track.entered
   claim @track.departed == (old self).track.departed
 
+  claim if succeeds { result.is_balanced(plan) }
+
   // The time steps are no longer than in steady running.
   claim before Tunnel.run_in_steps(_, _, minutes, steps) {
     minutes == 1 and steps * interval >= steps_between_pushes(plan, interval)
   }
 
-  @run_in_steps(plan, minutes: 1, steps: steps_between_pushes(plan, interval).ceil_div(interval))
+  steps = steps_between_pushes(plan, interval).ceil_div(interval)
+  cycle = @run_in_steps(plan, minutes: 1, steps)
+  cycle.check_balances(plan)
+  cycle
 }
 
 fn Tunnel.run_in_steps(edit self, plan: Plan, minutes: Minutes, steps: Int) -> Cycle {
-  claim if succeeds {
-    result.is_burner_at_limit
-      == every heater.supply returned given { plan.heat.max_output_kw == given.heat_kw }
-  }
+  claim result.is_burner_at_limit
+    == every heater.supply returned given { plan.heat.max_output_kw == given.heat_kw }
 
   seconds = F64(minutes) * 60.0 / F64(steps)
 
@@ -211,24 +182,35 @@ fn Tunnel.run_in_steps(edit self, plan: Plan, minutes: Minutes, steps: Int) -> C
     is_burner_at_limit = is_burner_at_limit and plan.heat.max_output_kw == supply.heat_kw
   }
 
-  // The two sides are measured apart: one from the shells, and one from the air at the two ends.
-  fruit_lost_kg = water_before_kg - @water_kg()
-  is_balanced = (fruit_lost_kg - air_gained_kg).abs() <= water_tolerance * plan.tunnel.cart_load_kg
-  if not is_balanced { fail Unbalanced { fruit_lost_kg, air_gained_kg } }
-
-  kept_kj = @stored_kj(seconds) - stored_before_kj
-  found_kj = vented_kj + kept_kj
-  is_heat_found = (heat_kj - found_kj).abs() <= heat_tolerance * heat_scale_kj(plan, heat_kj)
-  if not is_heat_found { fail HeatUnbalanced { heat_kj, found_kj } }
-
+  // The water is measured twice: from the shells here, and from the air at the two ends above.
   Cycle {
-    fruit_lost_kg,
+    fruit_lost_kg: water_before_kg - @water_kg(),
     air_gained_kg,
     vented_kg,
     heat_kj,
     vented_kj,
-    kept_kj,
+    kept_kj: @stored_kj(seconds) - stored_before_kj,
     is_burner_at_limit,
     duct: @duct(seconds),
   }
+}
+
+spec fn Cycle.is_balanced(self, plan: Plan) -> Bool {
+  load_kg = plan.tunnel.cart_load_kg
+  (@fruit_lost_kg - @air_gained_kg).abs() <= 1e-6 * load_kg
+    and (@heat_kj - (@vented_kj + @kept_kj)).abs() <= 1e-6 * (@heat_kj + 2501.0 * load_kg)
+}
+
+fn Cycle.check_balances(self, plan: Plan) {
+  balance = Balance {
+    span: :cycle,
+    load_kg: plan.tunnel.cart_load_kg,
+    fruit_lost_kg: @fruit_lost_kg,
+    air_gained_kg: @air_gained_kg,
+    heat_kj: @heat_kj,
+    found_kj: @vented_kj + @kept_kj,
+  }
+
+  balance.check_water()
+  balance.check_heat()
 }

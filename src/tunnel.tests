@@ -1,3 +1,4 @@
+import ./balance { HeatUnbalanced, WaterUnbalanced }
 import ./samples { example_plan, fruit_heat_kj, one_size }
 
 test "carts come out in order, after a turn in every place, with the water accounted for" {
@@ -31,7 +32,7 @@ test "numbers beyond what floats can balance give no answer" {
   plan.air.flow_m3_per_hour = each(1e20, 1e308)
   var tunnel = Tunnel.new(plan)
   _ = tunnel.push(plan)
-  expect tunnel.run(plan, 60) fails Unbalanced { .. }
+  expect tunnel.run(plan, 60) fails WaterUnbalanced { .. }
 }
 
 fn Tunnel.fruit_kj(self) -> F64 { @track.carts.sum(cart => fruit_heat_kj(cart.load.batches)) }
@@ -50,6 +51,7 @@ test "the burner's heat is all found in the vented air and the fruit" {
     // Each run is a single step, so the test sees all of the exhaust.
     exhaust = tunnel.exhaust
     cycle = tunnel.run_in_steps(plan, minutes: 1, steps: 1)
+    cycle.check_balances(plan)
     burned_kj += cycle.heat_kj
     reported_kj += cycle.vented_kj
     wanted_kg = 5.0 * plan.air.reused_percent / 100.0 / exhaust.air.volume(90.5)
