@@ -1,20 +1,43 @@
-// The operator's description of the tunnel and the fruit, as it's read from a JSON file. Ranges are
-// those that physics sets, or within which the formulas for liquid water and moist air hold. The
-// owner has also limited the places, sizes, intervals and reuse, so that a slip can't run away,
-// and ruled out three percentages written as fractions, and a pressure in another unit.
+// The operator's description of the tunnel and the fruit, as it's read from a JSON file. A field's
+// type gives its whole range, and a record's `where` only has the rules that tie fields together.
 import json { Json }
 import unicode
 import ./air { saturation_kpa }
-import ./track { Places }
 
+// These ranges are set by physics, or by where the formulas for liquid water and moist air hold.
 pub type Positive = F64 where it > 0.0, "must be above 0"
 pub type NotNegative = F64 where it >= 0.0, "can't be negative"
 pub type Percent = F64 where 0.0 <= it <= 100.0, "must be from 0 to 100"
 pub type SomePercent = F64 where 0.0 < it <= 100.0, "must be above 0, and at most 100"
 pub type PartialPercent = F64 where 0.0 <= it < 100.0, "must be at least 0, and below 100"
 pub type Celsius = F64 where 0.0 <= it <= 200.0, "must be from 0 to 200"
-pub type Pressure = F64 where 50.0 <= it <= 110.0, "must be from 50 to 110"
+
+// These are narrower, so that a slip can't make a run endless, and a value in the wrong unit is
+// caught. A `_range` is the refusal of a number that's too large to read (see `with_range`).
+pub type PlaceCount = Int where it >= 1, "must be at least 1", it <= 100, "can't be more than 100"
+const place_count_range = "must be from 1 to 100"
+
 pub type Minutes = Int where it >= 1, "must be at least 1", it <= 10_080, "can't be more than 10080"
+const minutes_range = "must be from 1 to 10080"
+
+// The more air is reused, the more time steps a simulation takes.
+pub type ReusedPercent = F64
+  where it >= 0.0, "can't be negative",
+    it <= 99.0, "can't be more than 99",
+    it == 0.0 or it >= 1.0, "must be 0, or from 1 to 99"
+
+const reused_percent_range = "must be from 0 to 99"
+
+pub type Pressure = F64 where 50.0 <= it <= 110.0, "must be from 50 to 110"
+const pressure_range = "must be from 50 to 110"
+
+pub type HumidityPercent = F64
+  where 0.0 <= it <= 100.0, "must be from 0 to 100",
+    it == 0.0 or it >= 1.0, "must be 0, or from 1 to 100"
+
+pub type EfficiencyPercent = F64
+  where 0.0 < it <= 100.0, "must be above 0, and at most 100", it >= 1.0, "must be from 1 to 100"
+
 pub type Name = Text where is_printable(it), "can't be blank, or have control characters"
 
 fn is_printable(name: Str) -> Bool {
@@ -33,8 +56,8 @@ pub data Plan is Json {
   intervals: Intervals,
 }
 
-// The owner's limits on a plan. `Intervals.list` claims the one on the count of intervals.
-pub spec fn Plan.is_within_limits(self) -> Bool {
+// Its simulation can't run away. `Intervals.list` claims the bound on the count of intervals.
+pub spec fn Plan.is_small_enough(self) -> Bool {
   @tunnel.places <= 100
     and @fruit.sizes.size <= 12
     and @intervals.from_minutes <= 10_080
@@ -43,7 +66,8 @@ pub spec fn Plan.is_within_limits(self) -> Bool {
     and @air.reused_percent <= 99.0
 }
 
-// No percentage that the owner named looks like a fraction, and the pressure looks like one in kPa.
+// The reuse, the humidity and the efficiency don't look like fractions, and the pressure looks like
+// one in kPa.
 pub spec fn Plan.has_likely_units(self) -> Bool {
   not (0.0 < @air.reused_percent < 1.0)
     and not (0.0 < @outside.relative_humidity_percent < 1.0)
@@ -63,7 +87,7 @@ pub spec fn Plan.has_clear_names(self) -> Bool {
 pub type Direction = against_carts | with_carts
 
 pub data Layout {
-  places: Places where it <= 100, "can't be more than 100",
+  places: PlaceCount,
   cart_load_kg: Positive,  // of fruit, as it goes in
   air_direction: Direction = :against_carts,
 }
@@ -111,20 +135,16 @@ pub data Drying {
 // Both are by volume, at the fan.
 pub data Airflow { flow_m3_per_hour: Positive, reused_percent: ReusedPercent }
 
-// The more air is reused, the more time steps a simulation takes.
-pub type ReusedPercent = NotNegative
-  where it <= 99.0, "can't be more than 99", it == 0.0 or it >= 1.0, "must be 0, or from 1 to 99"
-
 pub data Outside {
   celsius: Celsius,
-  relative_humidity_percent: Percent where it == 0.0 or it >= 1.0, "must be 0, or from 1 to 100",
+  relative_humidity_percent: HumidityPercent,
   pressure_kpa: Pressure = 101.325,
 } where saturation_kpa(celsius) < pressure_kpa, "must be below the boiling point at its pressure"
 
 pub data Heat {
   air_celsius: Celsius,
   max_output_kw: NotNegative? = none,
-  efficiency_percent: SomePercent where it >= 1.0, "must be from 1 to 100",
+  efficiency_percent: EfficiencyPercent,
   fuel_unit: Name,
   kwh_per_fuel_unit: Positive,
 }
@@ -165,19 +185,19 @@ pub spec fn Intervals.asks_for(self, minutes: [Minutes]) -> Bool {
 }
 
 pub fn parse(source: [u8]) -> Plan {
-  json.decode_strict<Plan>(source, accepts_non_finite: false) catch e { fail with_limit(e) }
+  json.decode_strict<Plan>(source, accepts_non_finite: false) catch e { fail with_range(e) }
 }
 
-// A number that's too large to read never reaches its type's `where`, which would give the limit.
-fn with_limit(take error: json.Error) -> json.Error {
+// A number that's too large to read never reaches its type's `where`, which would give the range.
+fn with_range(take error: json.Error) -> json.Error {
   if error.reason.unquoted() != "is out of range" { return error }
 
   match error.path {
-    "tunnel.places" => error.reason = "must be from 1 to 100"
+    "tunnel.places" => error.reason = place_count_range
     "intervals.from_minutes" | "intervals.to_minutes" | "intervals.step_minutes" =>
-      error.reason = "must be from 1 to 10080"
-    "air.reused_percent" => error.reason = "must be from 0 to 99"
-    "outside.pressure_kpa" => error.reason = "must be from 50 to 110"
+      error.reason = minutes_range
+    "air.reused_percent" => error.reason = reused_percent_range
+    "outside.pressure_kpa" => error.reason = pressure_range
     else => {}
   }
 

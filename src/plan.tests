@@ -145,6 +145,14 @@ test "the outside air may be bone dry, but a burner can't waste all its fuel" {
     .starts_with(`"heat.efficiency_percent": must be `)
 }
 
+test "a humidity or an efficiency that's no percentage at all is refused as that" {
+  percent = each("-1", "101")
+  expect complaint(`"relative_humidity_percent": 30`, `"relative_humidity_percent": ` + percent)
+    == `"outside.relative_humidity_percent": must be from 0 to 100`
+  expect complaint(`"efficiency_percent": 85`, `"efficiency_percent": ` + percent)
+    == `"heat.efficiency_percent": must be above 0, and at most 100`
+}
+
 test "a pressure from 50 to 110 is accepted, and any other is refused with those limits" {
   expect complaint("90.5", each("50", "110")) == "accepted"
   for kpa in ["-1", "0", "0.905", "13.1", "49.999", "110.001", "679", "90500", "1e999"] {

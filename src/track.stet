@@ -1,6 +1,6 @@
 // The rails through the tunnel: a fixed number of places, with carts that can't pass each other.
 
-pub type Places = Int where it >= 1, "must be at least 1"
+pub type Places = Int where it >= 1
 
 // Carts are numbered from 0 as they go in.
 pub data Cart<T> { number: Int, load: T }

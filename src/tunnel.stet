@@ -44,7 +44,7 @@ pub spec fn Tunnel.holds(self, number: Int) -> Bool { @track.departed <= number 
 
 // Every simulation begins here.
 pub fn Tunnel.new(plan: Plan) -> Tunnel {
-  proved require plan.is_within_limits()
+  proved require plan.is_small_enough()
   proved require plan.has_likely_units()
   proved require plan.has_clear_names()
   claim result.follows(plan)
