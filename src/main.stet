@@ -101,8 +101,8 @@ fn compare(given: Plan) -> u8 {
 
   trials = trial.run_all(given) catch e { return stop(bad_input, "{e}") }
 
-  chosen = verdict.recommend(given.limits, trials)
-  print_report(report.write(given, trials, chosen), is_recommended: chosen is not none)
+  is_recommended = verdict.recommend(given.limits, trials) is not none
+  print_report(report.write(given, trials), is_recommended)
 }
 
 // The same, and if an interval works, runs a lot of `kg` at the shortest such one.
@@ -149,7 +149,7 @@ fn schedule_lot(given: Plan, kg: Weight, start: Start) -> u8 {
   trials = trial.run_all(given) catch e { return stop(bad_input, "{e}") }
 
   chosen = verdict.recommend(given.limits, trials)
-    else return print_report(report.write(given, trials, none), is_recommended: false)
+    else return print_report(report.write(given, trials), is_recommended: false)
 
   job = Job { plan: given, interval: chosen.minutes, loads, start }
   ran = schedule.run(job) catch e { return stop(bad_input, "{e}") }

@@ -9,13 +9,10 @@ import ./schedule { Schedule, Stay }
 import ./trial { Trial }
 import ./verdict { Fault }
 
-pub fn write(plan: Plan, trials: [Trial], chosen: Trial?) -> Text {
-  claim if identical(chosen, verdict.recommend(plan.limits, trials)) {
-    is_truthful(result, plan, trials)
-  }
+pub fn write(plan: Plan, trials: [Trial]) -> Text {
+  claim is_truthful(result, plan, trials)
 
-  ending = if chosen is some(best) { recommendation(plan, best) } else { next_steps(plan, trials) }
-  "{comparison(plan, trials)}\n{ending}"
+  "{comparison(plan, trials)}\n{comparison_ending(plan, trials)}"
 }
 
 // The report is the table, a blank line, and then either the shortest interval that meets the
@@ -182,6 +179,13 @@ spec fn names_outside(plan: Plan, exits: [Exit], fault: Fault) -> [[u8]] {
   earlier = names_outside(plan, exits[..exits.size - 1], fault)
   name = plan.fruit.sizes.get(exits.size - 1)?.name.bytes else ""
   if is_inside { earlier } else { earlier + [name] }
+}
+
+fn comparison_ending(plan: Plan, trials: [Trial]) -> Text {
+  claim is_true_ending(result, plan, trials)
+
+  best = verdict.recommend(plan.limits, trials) else return next_steps(plan, trials)
+  recommendation(plan, best)
 }
 
 fn recommendation(plan: Plan, trial: Trial) -> Text {

@@ -9,7 +9,7 @@ test "each row names the sizes that are at fault" {
     Trial { ..made_up_trial(120, [20.0, 20.0, 20.0]), is_steady: false },
   ]
 
-  expect write(example_plan(), trials, trials[1]) == """
+  expect write(example_plan(), trials) == """
     Push  Stay    small   medium    large  Peak  Output    Fuel  Fuel  Verdict
      min     h  % water  % water  % water    °C  kg/day  m3/day  m3/t
       30   5.0     24.0     26.0     28.0  60.0    9600   480.0  50.0  too wet: medium, large
@@ -29,7 +29,7 @@ test "each figure is in its own place, in the plan's unit of fuel" {
   plan.tunnel.places = 90
   plan.heat.fuel_unit = "kg"
   trial = Trial { ..made_up_trial(1, [19.0, 20.0, 21.0]), lost_kg: 99.99, vented_kg: 100.01 }
-  expect write(plan, [trial], trial) == """
+  expect write(plan, [trial]) == """
     Push  Stay    small   medium    large  Peak  Output     Fuel  Fuel  Verdict
      min     h  % water  % water  % water    °C  kg/day   kg/day  kg/t
        1   1.5     19.0     20.0     21.0  60.0  288000  14400.0  50.0  workable
@@ -52,16 +52,16 @@ test "only a recommended interval gets the warning, and only if the air is above
   (celsius, warns) = each((67.999, false), (68.0, false), (68.001, true))
   plan.heat.air_celsius = celsius
   trial = made_up_trial(60, [20.0, 20.0, 20.0])
-  expect write(plan, [trial], trial).ends_with("may overheat. Check with --lot.\n") == warns
+  expect write(plan, [trial]).ends_with("may overheat. Check with --lot.\n") == warns
 
   wet = made_up_trial(60, [26.0, 26.0, 26.0])
-  expect not write(plan, [wet], none).contains("may overheat")
+  expect not write(plan, [wet]).contains("may overheat")
   expect not write_lot(plan, [trial], made_up_schedule(60, [trial.sizes])).contains("may overheat")
 }
 
 test "if nothing works, the report says what to try" {
   trials = [made_up_trial(30, [24.0, 25.0, 26.0]), made_up_trial(60, [17.0, 18.0, 19.0])]
-  expect write(example_plan(), trials, none)
+  expect write(example_plan(), trials)
     .ends_with("is workable.\nTry smaller steps between 30 and 60 minutes.\n")
 }
 
@@ -112,7 +112,7 @@ test "the recommendation is the first row whose printed figures meet the limits"
   }
 
   plan = example_plan()
-  report = write(plan, trials, verdict.recommend(plan.limits, trials))
+  report = write(plan, trials)
   lines = report.lines()
   var first_fit: Int? = none
   for at, trial in trials {
@@ -137,7 +137,7 @@ test "the advice agrees with what the table says is too hot" (rows: List<Row>) {
   trials = trials_for(rows)
   plan = example_plan()
   unworkable = trials.filter(trial => not verdict.is_workable(plan.limits, trial))
-  report = write(plan, unworkable, none)
+  report = write(plan, unworkable)
   hot_rows = report.lines().filter(line => line.contains("too hot:"))
   advises_cooling = report.ends_with("The fruit overheats by the time it's dry. Try cooler air.\n")
   advises_steps = report.contains("from too wet to too hot")

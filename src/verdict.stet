@@ -52,13 +52,8 @@ pub spec fn is_shortest_workable(limits: Limits, trials: [Trial], best: Trial) -
 pub fn recommend(limits: Limits, trials: [Trial]) -> Trial? {
   claim (result is not none) == any trial in trials { meets_limits(limits, trial) }
   claim if result is some(chosen) {
-    meets_limits(limits, chosen) and any trial in trials { identical(trial, chosen) }
-  }
-
-  claim if result is some(chosen) {
-    every trial in trials {
-      if meets_limits(limits, trial) { chosen.minutes <= trial.minutes }
-    }
+    is_shortest_workable(limits, trials, chosen)
+      and any trial in trials { identical(trial, chosen) }
   }
 
   // The packer never ships fruit that will mold or is scorched, or whose figures were lost.
