@@ -69,17 +69,12 @@ fn timetable(plan: Plan, schedule: Schedule) -> Text {
       and every at, stay in schedule.stays { is_row_for_cart(cells[2 + at], plan, stay) }
   }
 
-  var titles: List<Text> = ["Cart", "Load", "In", "Out"]
-  var units: List<Text> = ["", "kg", "h:mm", "h:mm"]
-  for size in plan.fruit.sizes {
-    titles.push(size.name)
-    units.push("% water")
-  }
-
-  titles.extend(["Peak", "Verdict"])
-  units.push("°C")
-  rows = schedule.stays.map(stay => cart_row(plan, stay))
-  unicode.format_table([titles, units] + rows, List.filled(units.size, unicode.Align.right))
+  lay_out(
+    plan,
+    before: [("Cart", ""), ("Load", "kg"), ("In", "h:mm"), ("Out", "h:mm")],
+    after: [],
+    rows: schedule.stays.map(stay => cart_row(plan, stay)),
+  )
 }
 
 // The row has the cart's number, load and times, then each size's moisture, and ends with its
@@ -104,8 +99,8 @@ fn cart_row(plan: Plan, stay: Stay) -> List<Text> {
     clock(stay.out_minute),
   ]
 
-  for exit in stay.sizes { row.push(exit.moisture_percent.to_fixed(1)) }
-  row.extend([peak_celsius(stay.sizes).to_fixed(1), cart_words(plan, stay.sizes)])
+  row.append(fruit_cells(stay.sizes))
+  row.push(cart_words(plan, stay.sizes))
   row
 }
 

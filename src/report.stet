@@ -64,16 +64,29 @@ fn comparison(plan: Plan, trials: [Trial]) -> Text {
   }
 
   unit = plan.heat.fuel_unit
-  var titles: List<Text> = ["Push", "Stay"], units: List<Text> = ["min", "h"]
-  for size in plan.fruit.sizes {
-    titles.push(size.name)
-    units.push("% water")
-  }
+  lay_out(
+    plan,
+    before: [("Push", "min"), ("Stay", "h")],
+    after: [("Output", "kg/day"), ("Fuel", "{unit}/day"), ("Fuel", "{unit}/t")],
+    rows: trials.map(trial => comparison_row(plan, trial)),
+  )
+}
 
-  titles.extend(["Peak", "Output", "Fuel", "Fuel", "Verdict"])
-  units.extend(["°C", "kg/day", "{unit}/day", "{unit}/t"])
-  rows = trials.map(trial => comparison_row(plan, trial))
-  unicode.format_table([titles, units] + rows, List.filled(units.size, unicode.Align.right))
+// A column's title and its unit.
+type Heading = (Text, Text)
+
+// Every table has its own columns `before` and `after` those of `fruit_cells`, and then the
+// verdict.
+fn lay_out(plan: Plan, before: [Heading], after: [Heading], rows: [List<Text>]) -> Text {
+  var headings: List<Heading> = copy before
+  for size in plan.fruit.sizes { headings.push((size.name, "% water")) }
+  headings.push(("Peak", "°C"))
+  headings.extend(after)
+
+  // The verdict has no unit, and is the only column that's aligned left.
+  titles: List<Text> = headings.map(heading => heading.0) + ["Verdict"]
+  units = headings.map(heading => heading.1)
+  unicode.format_table([titles, units] + rows, List.filled(headings.size, unicode.Align.right))
 }
 
 // The row has the trial's interval, then each size's moisture, and ends with its verdict.
@@ -89,9 +102,8 @@ fn comparison_row(plan: Plan, trial: Trial) -> List<Text> {
 
   stay_hours = F64(trial.minutes) * F64(plan.tunnel.places) / 60.0
   var row: List<Text> = ["{trial.minutes}", stay_hours.to_fixed(1)]
-  for exit in trial.sizes { row.push(exit.moisture_percent.to_fixed(1)) }
+  row.append(fruit_cells(trial.sizes))
   row.extend([
-    peak_celsius(trial.sizes).to_fixed(1),
     trial.dried_kg_per_day().to_fixed(0),
     trial.fuel_per_day().to_fixed(1),
     trial.fuel_per_tonne().to_fixed(1),
@@ -100,9 +112,10 @@ fn comparison_row(plan: Plan, trial: Trial) -> List<Text> {
   row
 }
 
-fn peak_celsius(sizes: Exits) -> F64 {
+// Each size's moisture, and then the peak of the hottest.
+fn fruit_cells(sizes: Exits) -> List<Text> {
   hottest = sizes.max_by(exit => exit.peak_celsius) else panic("a plan has at least one size")
-  hottest.peak_celsius
+  sizes.map(exit => exit.moisture_percent.to_fixed(1)) + [hottest.peak_celsius.to_fixed(1)]
 }
 
 fn verdict_words(plan: Plan, trial: Trial) -> Text {
