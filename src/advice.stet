@@ -67,6 +67,8 @@ fn from_trials(limits: Limits, trials: [Trial]) -> Advice? {
 }
 
 fn for_overheating(limits: Limits, trials: [Trial]) -> Advice? {
+  claim (result is not none) == any trial in trials { calls_for_cooler_air(limits, trial) }
+
   // A row that's also too dry doesn't count, since a shorter interval may work.
   hot_rows = trials.filter(row => shows(limits, row, :too_hot) and not shows(limits, row, :too_dry))
   hot = try hot_rows.min_by(row => row.minutes)
