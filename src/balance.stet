@@ -6,8 +6,8 @@ import ./plan { Heat }
 // What a balance covers, and how far apart its two sides may be. The water's tolerance is a share
 // of the balance's `load_kg`, and the heat's is a share of its `heat_scale_kj`.
 pub table Span    | water_tolerance: F64 | heat_tolerance: F64 {
-  cycle           | 1e-6                 | 1e-6  // between two pushes, or one minute of a lot
-  steady_interval | 1e-5                 | 1e-4  // one interval, against the whole stay of the cart that then left
+  cycle           | 1e-6                 | 1e-6  // between two pushes, or a minute of a lot
+  steady_interval | 1e-5                 | 1e-4  // against the whole stay of one cart
   lot             | 1e-6                 | 1e-6
 }
 
